@@ -1,0 +1,99 @@
+// The payout rules: which notes a machine picks to pay an amount.
+import ./cash { Note, NoteCount, PositiveCount }
+
+// All of a machine's notes of one value, whichever cassettes they're in.
+pub data Pile { note: Note, count: Size }
+
+pub type Method = largest_first | fewest_notes
+pub data Rule { method: Method, max_notes: PositiveCount }
+
+pub spec fn is_descending(piles: [Pile]) -> Bool {
+  every i in 0..piles.size {
+    every j in 0..i { piles[j].note >= piles[i].note }
+  }
+}
+
+// Whether each `piles[i]` has `picks[i]` notes to give, and those add up to exactly `amount`.
+pub spec fn pays(picks: [Int], piles: [Pile], amount: Int) -> Bool {
+  if picks.size != piles.size { return false }
+  if piles.size == 0 { return amount == 0 }
+  0 <= picks[0] <= piles[0].count
+    and pays(picks[1..], piles[1..], amount - picks[0] * piles[0].note)
+}
+
+// Sets `picks` to the number of notes to take from each pile, or returns false to refuse. The
+// caller lends `picks`, because a search makes many millions of payouts.
+pub fn Rule.pick(self, piles: [Pile], amount: Size, edit picks: [Int]) -> Bool {
+  proved require picks.size == piles.size, is_descending(piles)
+  claim if result { pays(picks, piles, amount) and picks.sum() <= @max_notes }
+
+  match @method {
+    :largest_first => largest_first(piles, amount, @max_notes, edit picks)
+    :fewest_notes => fewest_notes(piles, amount, @max_notes, edit picks) is not none
+  }
+}
+
+// Takes as many of each note as it can, and never goes back. So with fifties and twenties it
+// refuses sixty.
+fn largest_first(piles: [Pile], amount: Size, max_notes: NoteCount, edit picks: [Int]) -> Bool {
+  proved require picks.size == piles.size
+  claim if result { pays(picks, piles, amount) and picks.sum() <= max_notes }
+
+  top = piles.first() else return amount == 0
+  count = min(top.count, amount / top.note)
+  if count > max_notes { return false }
+  picks[0] = count
+  largest_first(piles[1..], amount - count * top.note, max_notes - count, edit picks[1..])
+}
+
+// Finds the payout with the fewest notes, and returns how many it has. A tie goes to the one with
+// more of the larger notes.
+fn fewest_notes(
+  piles: [Pile],
+  amount: Size,
+  max_notes: NoteCount,
+  edit picks: [Int],
+) -> NoteCount? {
+  proved require picks.size == piles.size, is_descending(piles)
+  claim if result is some(used) {
+    pays(picks, piles, amount) and picks.sum() == used and used <= max_notes
+  } else {
+    picks == old picks
+  }
+
+  top = piles.first() else return if amount == 0 { 0 } else { none }
+  next_note = if piles.size > 1 { piles[1].note } else { 0 }
+  var fewest: NoteCount? = none, allowed: Int = max_notes
+  for count in reverse 0..min(top.count, amount / top.note) + 1 {
+    invariant allowed <= max_notes
+    invariant if fewest is some(used) {
+      pays(picks, piles, amount) and picks.sum() == used and used <= max_notes
+    } else {
+      picks == old picks
+    }
+
+    rest = amount - count * top.note
+
+    // Each top note that's given up takes at least one smaller note, so it only gets worse.
+    if count > allowed or rest > (allowed - count) * next_note { break }
+    if fewest_notes(piles[1..], rest, allowed - count, edit picks[1..]) is some(others) {
+      picks[0] = count
+      fewest = count + others
+      allowed = count + others - 1
+    } else if fewest is none and is_hopeless(piles, amount) {
+      break
+    }
+  }
+
+  fewest
+}
+
+// Spots most of the amounts that no combination pays, which saves trying every combination.
+fn is_hopeless(piles: [Pile], amount: Size) -> Bool {
+  var step = 0
+  for pile in piles {
+    if pile.count > 0 { step = step.gcd(pile.note) }
+  }
+
+  amount > piles.sum(pile => pile.note * pile.count) or (step > 0 and amount % step != 0)
+}
