@@ -1,0 +1,102 @@
+// A cash machine as the planner describes it, and what makes a mix valid for it.
+import json { Json }
+import ./cash { Amount, Note, NoteCount, PositiveCount }
+import ./payout
+
+// A banknote that the cash center supplies, and the number of notes in one bundle of it.
+pub data Denomination { note: Note, bundle: PositiveCount }
+
+// What one cassette is loaded with. An empty one has a count of 0.
+pub data Fill { note: Note, count: NoteCount }
+
+// A fill for each cassette, in order.
+pub type Mix = List<Fill>
+
+pub type RefillDays = Int where 1 <= it <= 1_000_000
+
+type Name = Text
+  where not it.is_blank() and it == it.trim(), "can't be blank, or begin or end with a space",
+    not it.char_list().any(c => c.is_unsafe_to_print()), "can't have control characters"
+
+type Capacities = List<PositiveCount> where 1 <= it.size <= 12, "must list 1 to 12 cassettes"
+
+type Denominations = List<Denomination>
+  where not it.is_empty(), "can't be empty",
+    it.all(a => it.count(b => b.note == a.note) == 1), "can't list a note twice"
+
+pub data Machine {
+  name: Name,
+  capacities: Capacities,  // in notes
+  denominations: Denominations,
+  payout: payout.Rule,
+  refill_days: RefillDays,
+  insured_limit: Amount,
+  current: Mix?,
+}
+  where current is none or current?.size == capacities.size,
+    "needs one fill in \"current\" for each cassette"
+
+Machine is Json
+
+type Fleet = List<Machine> where not it.is_empty(), "must list at least one machine"
+
+pub data RepeatedName { name: Text }
+
+RepeatedName is Shown {
+  fn text(self) -> LogLine { "two machines are named {@name}" }
+}
+
+pub fn parse_fleet(text: [u8]) -> List<Machine> {
+  fleet = json.decode_strict<Fleet>(text)
+  var names = Set<Text>()
+  for machine in fleet {
+    if names.has(machine.name) { fail RepeatedName { name: machine.name } }
+    names.add(machine.name)
+  }
+
+  fleet
+}
+
+pub fn Fill.value(self) -> Int { @note * @count }
+
+pub fn total_value(mix: [Fill]) -> Int { mix.sum(fill => fill.value()) }
+
+pub spec fn Machine.is_whole_bundles(self, fill: Fill) -> Bool {
+  fill.count == 0 or any supplied in @denominations {
+    supplied.note == fill.note and fill.count % supplied.bundle == 0
+  }
+}
+
+// Fills are whole bundles, and stay within both cassette capacity and the insured limit.
+pub spec fn Machine.allows(self, mix: [Fill]) -> Bool {
+  mix.size == @capacities.size
+    and (every i in 0..mix.size { mix[i].count <= @capacities[i] and @is_whole_bundles(mix[i]) })
+    and mix.sum(fill => fill.note * fill.count) <= @insured_limit
+}
+
+// Cassettes are counted from 0.
+pub type Fault =
+  | over_capacity(cassette: Size)
+  | not_supplied(cassette: Size)
+  | broken_bundle(cassette: Size)
+  | over_insured_limit
+
+// Returns the first reason why a mix isn't valid, if there is one.
+pub fn Machine.fault(self, mix: [Fill]) -> Fault? {
+  require mix.size == @capacities.size
+  claim (result is none) == @allows(mix)
+
+  for cassette, fill in mix {
+    if fill.count > @capacities[cassette] { return :over_capacity(cassette) }
+    if fill.count == 0 { continue }
+    bundle = @bundle_of(fill.note) else return :not_supplied(cassette)
+    if fill.count % bundle != 0 { return :broken_bundle(cassette) }
+  }
+
+  if total_value(mix) > @insured_limit { :over_insured_limit } else { none }
+}
+
+// The number of notes in a bundle, or none if this note isn't supplied.
+pub fn Machine.bundle_of(self, note: Note) -> PositiveCount? {
+  @denominations.first_where(supplied => supplied.note == note)?.bundle
+}
