@@ -1,5 +1,6 @@
 // A cash machine as the planner describes it, and what makes a mix valid for it.
 import json { Json }
+import time
 import ./cash { Amount, Note, NoteCount, PositiveCount }
 import ./payout
 
@@ -30,6 +31,7 @@ pub data Machine {
   denominations: Denominations,
   payout: payout.Rule,
   refill_days: RefillDays,
+  refilled_on: time.Date? = none,  // any one day on which it is refilled
   insured_limit: Amount,
   current: Mix?,
 }

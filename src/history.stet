@@ -1,0 +1,77 @@
+// Past withdrawals: reading them, and splitting a machine's into the periods between refills.
+import csv
+import time
+import ./cash { Amount }
+import ./machine { RefillDays }
+
+// Exports often write sixty as 60.00.
+type WrittenAmount = Decimal(2)
+
+data Row { machine: Text, date: time.Date, time: time.TimeOfDay?, amount: WrittenAmount }
+
+Row is csv.Csv
+
+pub data Request { at: Moment, amount: Amount }
+
+pub data BadAmount { line: Int }
+
+BadAmount is Shown {
+  fn text(self) -> LogLine {
+    "line {@line}: the amount must be a whole number from 1 to 1,000,000,000,000"
+  }
+}
+
+// Returns each machine's requests, in the order of the file.
+pub fn parse_requests(text: Str) -> Map<Text, List<Request>> {
+  var by_machine = Map<Text, List<Request>>()
+  var reader = csv.named_reader(text, ',')
+  reader.rename_columns(name => name.trim().lower_ascii())
+  while reader.next() {
+    row = reader.decode<Row>(csv.RecordOptions { allow_missing: ["time"], trim_cells: true })
+    amount = whole_amount(row.amount) else fail BadAmount { line: reader.line }
+    at = if row.time is some(clock) { row.date.at(clock) } else { row.date.start_of_day() }
+    by_machine.get_or_insert(row.machine, []).push(Request { at, amount })
+  }
+
+  by_machine
+}
+
+fn whole_amount(written: WrittenAmount) -> Amount? {
+  if written.units % 100 == 0 { Amount.of(written.units / 100) } else { none }
+}
+
+// `day` is 1 on the day of the refill, which comes before that day's first customer.
+pub data Withdrawal { day: Int, amount: Amount }
+
+// What customers asked for between one refill and the next, in order. Periods that follow each
+// other have numbers that do.
+pub data Period { number: Int, withdrawals: List<Withdrawal> }
+
+// A period in which nobody came is left out, since that's likely to be a gap in the records.
+pub data History { first: time.Date, last: time.Date, periods: List<Period> }
+
+// Without `refilled_on`, the machine is refilled on the day of its first request.
+pub fn History.new(
+  requests: [Request],
+  refill_days: RefillDays,
+  refilled_on: time.Date?,
+) -> History {
+  require not requests.is_empty()
+
+  in_order = requests.sorted_by(request => request.at)
+  first = time.date(in_order[0].at)
+  var periods = List<Period>()
+  for request in in_order {
+    days = time.days_between(refilled_on else first, time.date(request.at))
+    number = days.floor_div(refill_days)
+    if periods.last()?.number != number { periods.push(Period { number, withdrawals: [] }) }
+    withdrawal = Withdrawal { day: days.floor_mod(refill_days) + 1, amount: request.amount }
+    periods[periods.size - 1].withdrawals.push(withdrawal)
+  }
+
+  History { first, last: time.date(in_order[in_order.size - 1].at), periods }
+}
+
+pub fn History.withdrawal_count(self) -> Int { @periods.sum(period => period.withdrawals.size) }
+
+pub fn History.day_count(self) -> Int { time.days_between(@first, @last) + 1 }

@@ -1,0 +1,51 @@
+// Each withdrawal of machine A, as its period's number, its day and its amount.
+fn weekly(text: Str, refilled_on: Str = "") -> List<(Int, Int, Int)> {
+  by_machine = parse_requests(text)
+  requests = by_machine.get("A") else panic("the file has machine A")
+  History(requests, 7, time.Date.parse(refilled_on)).periods
+    .flat_map(period => period.withdrawals.map(one => (period.number, one.day, Int(one.amount))))
+}
+
+const unsorted = """
+  machine,date,amount
+  A,2026-03-09,30
+  B,2026-01-01,500
+  A,2026-03-02,20
+  A,2026-03-08,60.00
+  A,2026-03-02,10
+  A,2026-03-24,40
+  """
+
+test "withdrawals are sorted by date, keep their order within a day, and are split at refills" {
+  expect weekly(unsorted) == [(0, 1, 20), (0, 1, 10), (0, 7, 60), (1, 1, 30), (3, 2, 40)]
+}
+
+test "refills fall before and after the day that's named" {
+  expect weekly(unsorted, refilled_on: "2026-03-06")
+    == [(-1, 4, 20), (-1, 4, 10), (0, 3, 60), (0, 4, 30), (2, 5, 40)]
+}
+
+test "a time column orders a day, and other columns are ignored" {
+  text = "Card, Amount,Time,Date,Machine\nx, 20,14:00,2026-03-02,A\ny,10,09:30:05,2026-03-02,A\n"
+  expect weekly(text) == [(0, 1, 10), (0, 1, 20)]
+}
+
+test "dates may be thousands of years apart" {
+  expect weekly("machine,date,amount\nA,9999-12-31,20\nA,0001-01-01,10")
+    == [(0, 1, 10), (521_722, 5, 20)]
+}
+
+test "an amount that notes could never pay is a mistake in the file" {
+  amount = each("0", "-20", "20.50", "1000000000001")
+  expect parse_requests(
+    "machine,date,amount\nA,2026-03-02,10\nA,2026-03-02,{amount}\n"
+  ) fails BadAmount { line: 3 }
+}
+
+test "a date that doesn't exist is a mistake in the file" {
+  expect parse_requests("machine,date,amount\nA,2026-02-30,10\n") fails csv.RecordError {
+    column: "date",
+    line: 2,
+    ..,
+  }
+}
