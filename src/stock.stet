@@ -1,0 +1,101 @@
+// The notes in a machine. They come only from a mix, and leave only by a payout.
+import ./cash { Amount }
+import ./machine { Fill }
+import ./payout { Pile, Rule, is_descending, pays }
+
+pub type Stock {
+  pub readonly piles: List<Pile>,
+  picks: List<Int>,  // scratch space for the payout rule
+}
+  claim @picks.size == @piles.size, is_descending(@piles)
+
+pub spec fn worth(piles: [Pile]) -> Int { piles.sum(pile => pile.note * pile.count) }
+
+// Cassettes with the same note make one pile, since a machine moves on when one is empty.
+pub fn Stock.new(mix: [Fill]) -> Stock {
+  // The machine starts with the notes that were packed, and no others.
+  claim every note: Int {
+    result.piles.sum(pile => if pile.note == note { pile.count } else { 0 })
+      == mix.sum(fill => if fill.note == note { fill.count } else { 0 })
+  }
+
+  var piles = List<Pile>()
+  for done, fill in mix {
+    invariant is_descending(piles)
+    invariant every note: Int {
+      piles.sum(pile => if pile.note == note { pile.count } else { 0 })
+        == mix[..done].sum(each => if each.note == note { each.count } else { 0 })
+    }
+
+    if fill.count == 0 { continue }
+    at = piles.find_where(pile => pile.note <= fill.note) else piles.size
+    if at < piles.size and piles[at].note == fill.note {
+      piles[at].count += fill.count
+    } else {
+      piles.insert(at, Pile { note: fill.note, count: fill.count })
+    }
+  }
+
+  Stock { picks: List.filled(piles.size, 0), piles }
+}
+
+pub fn Stock.value(self) -> Int { @piles.sum(pile => pile.note * pile.count) }
+
+// Pays a customer, or returns false if the rule refuses them.
+pub fn Stock.pay(edit self, rule: Rule, amount: Amount) -> Bool {
+  // The customer gets exactly what they asked for, or nothing.
+  claim if result { worth(@piles) == worth(old @piles) - amount } else { @piles == old @piles }
+
+  // Only notes that were still in the machine leave it.
+  claim @piles.size == (old @piles).size and every i in 0..@piles.size {
+    @piles[i].note == (old @piles)[i].note and 0 <= @piles[i].count <= (old @piles)[i].count
+  }
+
+  if not rule.pick(@piles, amount, edit @picks) { return false }
+  spec before = @piles
+  proof picks_are_there(@picks, @piles, amount)
+  for i in 0..@piles.size {
+    invariant @piles.size == before.size
+    invariant every j in 0..@piles.size {
+      @piles[j].note == before[j].note
+        and @piles[j].count == before[j].count - if j < i { @picks[j] } else { 0 }
+    }
+
+    @piles[i].count -= @picks[i]
+  }
+
+  proof worth_falls_by_amount(@picks, before, @piles, amount)
+  true
+}
+
+proof fn picks_are_there(picks: [Int], piles: [Pile], amount: Int) {
+  require pays(picks, piles, amount)
+  claim picks.size == piles.size and every i in 0..piles.size { 0 <= picks[i] <= piles[i].count }
+
+  if piles.size > 0 {
+    picks_are_there(picks[1..], piles[1..], amount - picks[0] * piles[0].note)
+  }
+}
+
+proof fn worth_falls_by_amount(picks: [Int], before: [Pile], after: [Pile], amount: Int) {
+  require pays(picks, before, amount), picks.size == before.size, after.size == before.size
+  require every i in 0..before.size {
+    after[i].note == before[i].note and after[i].count == before[i].count - picks[i]
+  }
+
+  claim worth(after) == worth(before) - amount
+
+  if before.size > 0 {
+    worth_falls_by_amount(picks[1..], before[1..], after[1..], amount - picks[0] * before[0].note)
+  }
+}
+
+test "a machine can be half full and still unable to pay out sixty" {
+  rule = Rule { method: each(payout.Method.all), max_notes: 40 }
+  var stock =
+    Stock([Fill { note: 20, count: 2 }, Fill { note: 50, count: 4 }, Fill { note: 20, count: 1 }])
+  expect stock.piles == [Pile { note: 50, count: 4 }, Pile { note: 20, count: 3 }]
+  expect stock.pay(rule, 120)
+  expect not stock.pay(rule, 60)
+  expect stock.value() == 140
+}
