@@ -1,5 +1,6 @@
 // Helpers that several modules' tests share.
 import ./cash
+import ./history { Period, Withdrawal }
 import ./machine { Denomination, Fill, Machine, Mix }
 import ./payout
 
@@ -22,3 +23,24 @@ pub fn small_machine(
 
 // Each pair is a note and how many of it a cassette holds.
 pub fn mix_of(fills: [(Int, Int)]) -> Mix { fills.map(((note, count)) => Fill { note, count }) }
+
+// Periods that follow each other, with one of these amounts asked for on each day.
+pub fn periods_of(amounts: [List<Int>]) -> List<Period> {
+  List.filled_by(amounts.size, number => Period {
+    number,
+    withdrawals: List.filled_by(amounts[number].size, i => Withdrawal {
+      day: i + 1,
+      amount: amounts[number][i],
+    }),
+  })
+}
+
+type Tens = Int where 1 <= it <= 20
+type Week = List<Tens> where it.size <= 7
+
+// For generated tests: up to three weeks of amounts, counted in tens.
+pub type Demand = List<Week> where it.size <= 3
+
+pub fn periods_of_tens(demand: Demand) -> List<Period> {
+  periods_of(demand.map(week => week.map(tens => tens * 10)))
+}

@@ -1,0 +1,39 @@
+import ./model { model_score }
+import ./samples { Demand, mix_of, periods_of, periods_of_tens }
+
+const fewest = Rule { method: :fewest_notes, max_notes: 40 }
+
+test "each period starts from a fresh load" {
+  periods = periods_of([[60, 60, 50], [60]])
+  expect score(mix_of([(20, 4), (50, 2)]), fewest, periods) == Score { refused: 1, idle: 70 + 120 }
+}
+
+test "one refusal fewer is worth any amount of idle money" {
+  expect Score { refused: 0, idle: 1_000_000 }.beats(Score { refused: 1, idle: 0 })
+  expect Score { refused: 1, idle: 5 }.beats(Score { refused: 1, idle: 6 })
+  expect not Score { refused: 1, idle: 5 }.beats(Score { refused: 1, idle: 5 })
+}
+
+table Banknote | value: Int {
+  five         | 5
+  ten          | 10
+  twenty       | 20
+  fifty        | 50
+  hundred      | 100
+}
+
+type Few = Int where 0 <= it <= 8
+type Cassettes = List<(Banknote, Few)> where it.size <= 4
+
+test "a replay agrees with the model" (
+  cassettes: Cassettes,
+  method: payout.Method,
+  spare_notes: Few,
+  demand: Demand,
+) {
+  mix = cassettes.map(((banknote, count)) => Fill { note: banknote.value, count })
+  rule = Rule { method, max_notes: spare_notes + 1 }
+  periods = periods_of_tens(demand)
+  found = score(mix, rule, periods)
+  expect (found.refused, found.idle) == model_score(mix, rule, periods)
+}
