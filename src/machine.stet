@@ -69,11 +69,15 @@ pub spec fn Machine.is_whole_bundles(self, fill: Fill) -> Bool {
   }
 }
 
-// Fills are whole bundles, and stay within both cassette capacity and the insured limit.
-pub spec fn Machine.allows(self, mix: [Fill]) -> Bool {
+// Each cassette has whole bundles, and no more than its capacity.
+pub spec fn Machine.holds(self, mix: [Fill]) -> Bool {
   mix.size == @capacities.size
-    and (every i in 0..mix.size { mix[i].count <= @capacities[i] and @is_whole_bundles(mix[i]) })
-    and mix.sum(fill => fill.note * fill.count) <= @insured_limit
+    and every i in 0..mix.size { mix[i].count <= @capacities[i] and @is_whole_bundles(mix[i]) }
+}
+
+// This is what makes a mix valid.
+pub spec fn Machine.allows(self, mix: [Fill]) -> Bool {
+  @holds(mix) and mix.sum(fill => fill.note * fill.count) <= @insured_limit
 }
 
 // Cassettes are counted from 0.

@@ -1,0 +1,66 @@
+// Packs bundles into cassettes. A replay depends only on how many of each note there are, so the
+// search chooses an order, and this module finds a cassette for each bundle.
+import ./cash { PositiveCount }
+import ./machine { Fill, Machine, Mix, total_value }
+
+// The number of bundles of each of a machine's denominations.
+pub type Order = List<Size>
+
+// Returns none if the order is over the insured limit, or no arrangement holds it.
+pub fn pack(machine: Machine, order: Order) -> Mix? {
+  require order.size == machine.denominations.size
+  claim if result is some(packed) { machine.allows(packed) }
+
+  var left = copy order
+  var mix =
+    List.filled(machine.capacities.size, Fill { note: machine.denominations[0].note, count: 0 })
+  if not fill_from(machine, 0, edit left, edit mix) { return none }
+  if total_value(mix) <= machine.insured_limit { mix } else { none }
+}
+
+// Tries each note in this cassette, with as many bundles as fit, and the rest in the later ones.
+fn fill_from(machine: Machine, cassette: Size, edit left: [Size], edit mix: [Fill]) -> Bool {
+  proved require machine.holds(mix)
+  claim machine.holds(mix)
+
+  if cassette == mix.size { return left.all(bundles => bundles == 0) }
+  if needs_more_than(machine, machine.capacities[cassette..], left) { return false }
+
+  first = first_choice(machine, cassette)
+  for turn in 0..left.size {
+    invariant machine.holds(mix)
+
+    kind = (first + turn) % left.size
+    supplied = machine.denominations[kind]
+    bundles = min(left[kind], machine.capacities[cassette] / supplied.bundle)
+
+    // Only the first choice may leave the cassette empty, so that's tried at most once.
+    if bundles == 0 and turn > 0 { continue }
+    mix[cassette] = Fill { note: supplied.note, count: bundles * supplied.bundle }
+    left[kind] -= bundles
+    if fill_from(machine, cassette + 1, edit left, edit mix) { return true }
+    left[kind] += bundles
+  }
+
+  false
+}
+
+// A cassette has to be adjusted to take another note, so the one that it holds now is tried first.
+fn first_choice(machine: Machine, cassette: Size) -> Size {
+  current = machine.current else return 0
+  machine.denominations.find_where(supplied => supplied.note == current[cassette].note) else 0
+}
+
+// Whether these cassettes would be too few even if they were all as large as the largest.
+fn needs_more_than(machine: Machine, capacities: [PositiveCount], left: [Size]) -> Bool {
+  largest = capacities.max() else panic("there's a cassette left")
+  var needed = 0
+  for kind, bundles in left {
+    if bundles == 0 { continue }
+    per_cassette = largest / machine.denominations[kind].bundle
+    if per_cassette == 0 { return true }
+    needed += bundles.ceil_div(per_cassette)
+  }
+
+  needed > capacities.size
+}
