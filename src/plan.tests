@@ -1,0 +1,58 @@
+import ./machine { Fill }
+import ./model { model_score }
+import ./payout
+import ./samples { Demand, mix_of, periods_of, periods_of_tens, small_machine }
+
+test "fifties are left out when they'd stop a machine from paying sixty" {
+  var machine = small_machine([30, 30], method: :largest_first)
+  machine.denominations = machine.denominations.filter(supplied => supplied.note != 10)
+  periods = periods_of([[60, 60, 60, 60, 50]])
+  expect propose(machine, periods).mix == mix_of([(20, 20), (20, 0)])
+}
+
+test "the current mix is kept if nothing beats it" {
+  current = mix_of([(20, 10), (20, 10)])
+  machine = Machine { ..small_machine([30, 30]), current }
+  expect propose(machine, periods_of([[200, 200]])).mix == current
+}
+
+test "a current mix that isn't valid is replaced, even by one that refuses more" {
+  machine = Machine { ..small_machine([30], insured_limit: 200), current: mix_of([(20, 20)]) }
+  expect propose(machine, periods_of([[200, 200]])).mix == mix_of([(10, 20)])
+}
+
+test "a machine that isn't insured for one bundle stays empty" {
+  expect propose(small_machine([30], insured_limit: 99), periods_of([[20]])).mix
+    == mix_of([(10, 0)])
+}
+
+type Capacity = Int where 5 <= it <= 35
+type Limit = Int where 50 <= it <= 2000
+
+fn every_fill(capacity: Int) -> List<Fill> {
+  [10, 20, 50].flat_map(note => List.filled_by(capacity / 10 + 1, n => Fill {
+    note,
+    count: n * 10,
+  }))
+}
+
+test "no valid mix of a small machine does better in the model" (
+  first: Capacity,
+  second: Capacity,
+  limit: Limit,
+  method: payout.Method,
+  demand: Demand,
+) {
+  machine = small_machine([first, second], limit, method)
+  periods = periods_of_tens(demand)
+  var scores = List<(Int, i128)>()
+  for a in every_fill(first) {
+    for b in every_fill(second) {
+      if a.note * a.count + b.note * b.count <= limit {
+        scores.push(model_score([a, b], machine.payout, periods))
+      }
+    }
+  }
+
+  expect model_score(propose(machine, periods).mix, machine.payout, periods) == scores.min()
+}
