@@ -59,6 +59,8 @@ pub fn parse_fleet(text: [u8]) -> List<Machine> {
   fleet
 }
 
+pub fn Denomination.bundle_value(self) -> Int { @note * @bundle }
+
 pub fn Fill.value(self) -> Int { @note * @count }
 
 pub fn total_value(mix: [Fill]) -> Int { mix.sum(fill => fill.value()) }

@@ -18,6 +18,8 @@ pub fn pack(machine: Machine, order: Order) -> Mix? {
   if total_value(mix) <= machine.insured_limit { mix } else { none }
 }
 
+pub fn fits(machine: Machine, order: Order) -> Bool { pack(machine, order) is not none }
+
 // Tries each note in this cassette, with as many bundles as fit, and the rest in the later ones.
 fn fill_from(machine: Machine, cassette: Size, edit left: [Size], edit mix: [Fill]) -> Bool {
   proved require machine.holds(mix)

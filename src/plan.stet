@@ -6,7 +6,7 @@ import ./packing
 import ./replay { score }
 import ./search
 
-pub data Proposal { mix: Mix, mixes_tried: Size }
+pub data Proposal { mix: Mix, effort: search.Effort }
 
 pub fn propose(machine: Machine, periods: [Period]) -> Proposal {
   claim machine.allows(result.mix)
@@ -17,7 +17,7 @@ pub fn propose(machine: Machine, periods: [Period]) -> Proposal {
 
   outcome = search.best_order(machine, periods)
   found = packing.pack(machine, outcome.order) else panic("the search only tries orders that fit")
-  Proposal { mix: better_of_current_and(found, machine, periods), mixes_tried: outcome.mixes_tried }
+  Proposal { mix: better_of_current_and(found, machine, periods), effort: outcome.effort }
 }
 
 // A tie goes to the current mix, so that nothing is changed for no gain.

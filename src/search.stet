@@ -1,29 +1,49 @@
-// Looks for the order with the best score.
+// Looks for the order with the best score. It tries them all if there are few enough. Otherwise it
+// starts from each set of denominations, and moves bundles for as long as that helps.
 import parallel
 import ./history { Period }
 import ./machine { Machine }
-import ./packing { Order, pack }
+import ./moves
+import ./packing { Order, fits, pack }
 import ./replay { Score }
 
-pub data Outcome { order: Order, mixes_tried: Size }
+// Every order is tried if that means replaying no more than this many withdrawals, which takes a
+// second or two. It's a count and not a time, so that the same input always gives the same plan.
+const exhaustive_budget = 100_000_000
+
+// Packing and remembering an order takes about as long as replaying this many withdrawals.
+const cost_of_an_order = 500
+
+// How many of the best results of the first sweeps get a closer look.
+const finalist_count = 8
+
+pub data Effort { mixes_tried: Size, is_exhaustive: Bool }
+pub data Outcome { order: Order, effort: Effort }
 
 data Trial { order: Order, score: Score }
 
 type Search { machine: read Machine, periods: [Period], scores: Map<Order, Score> = Map() }
 
-pub fn best_order(machine: Machine, periods: [Period]) -> Outcome {
+pub fn best_order(
+  machine: Machine,
+  periods: [Period],
+  budget: Size = exhaustive_budget,
+) -> Outcome {
   var search = Search { machine, periods }
-  best = search.best_of(every_order(machine))
-  Outcome { order: best.order, mixes_tried: search.scores.size }
+  cost = periods.sum(period => period.withdrawals.size) + cost_of_an_order
+  all_orders = every_order(machine, max_orders: budget / cost)
+  best = if all_orders is some(orders) { search.best_of(orders) } else { search.explore() }
+  effort = Effort { mixes_tried: search.scores.size, is_exhaustive: all_orders is not none }
+  Outcome { order: best.order, effort }
 }
 
-fn fits(machine: Machine, order: Order) -> Bool { pack(machine, order) is not none }
-
 // Counts like an odometer. Once an order doesn't fit, no larger one does, so that wheel rolls over.
-fn every_order(machine: Machine) -> List<Order> {
+// Returns none if there are more than `max_orders`.
+fn every_order(machine: Machine, max_orders: Size) -> List<Order>? {
   var order = List.filled(machine.denominations.size, Size(0))
   var orders: List<Order> = [order], kind = 0
   while kind < order.size {
+    if orders.size > max_orders { return none }
     order[kind] += 1
     if fits(machine, order) {
       orders.push(order)
@@ -35,6 +55,42 @@ fn every_order(machine: Machine) -> List<Order> {
   }
 
   orders
+}
+
+fn Search.explore(edit self) -> Trial {
+  var trials = List<Trial>()
+  for start in moves.starting_orders(@machine) {
+    first = @best_of([start])
+    trials.push(@sweep(first))
+  }
+
+  trials.sort_with((a, b) => a.score.beats(b.score))
+  trials.dedup()
+  var finished = List<Order>()
+  for finalist in trials.first_items(finalist_count) { finished.push(@polish(finalist).order) }
+  @best_of(finished)
+}
+
+// Takes long steps while they help, and then shorter ones, down to a single bundle.
+fn Search.sweep(edit self, start: Trial) -> Trial {
+  var best = start, step = moves.longest_step(start.order)
+  while step > 0 {
+    next = @best_of([copy best.order] + moves.steps_from(@machine, best.order, step))
+    if next.score.beats(best.score) { best = next } else { step /= 2 }
+  }
+
+  best
+}
+
+// Goes on until neither a sweep nor a small change to several notes at once helps.
+fn Search.polish(edit self, start: Trial) -> Trial {
+  var best = start
+  loop {
+    nudged = @best_of([copy best.order] + moves.nudges_from(@machine, best.order))
+    next = @sweep(nudged)
+    if not next.score.beats(best.score) { return best }
+    best = next
+  }
 }
 
 // Replays the orders that are new, and returns the best of them all. The first wins a tie.

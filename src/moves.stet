@@ -1,0 +1,111 @@
+// The orders that a local search starts from and moves to. All of them fit the machine.
+import ./machine { Machine }
+import ./packing { Order, fits }
+
+// A favored note starts with this many bundles for each one of the others.
+const favored_share = 6
+
+// Full machines for each set of denominations that there are cassettes for: one that shares the
+// room evenly, and one that favors each note in the set. The empty set gives an empty machine.
+pub fn starting_orders(machine: Machine) -> List<Order> {
+  var sets: List<Order> = [List.filled(machine.denominations.size, Size(0))]
+  for kind in 0..machine.denominations.size {
+    sets.append(sets.map(set => with_bundles(set, kind, 1)).filter(set => fits(machine, set)))
+  }
+
+  var seeds = copy sets
+  for set in sets {
+    for kind, bundles in set {
+      if bundles > 0 { seeds.push(with_bundles(set, kind, favored_share)) }
+    }
+  }
+
+  seeds.filter(seed => fits(machine, seed)).map(seed => scaled_up(machine, seed))
+}
+
+// Adds to each of an order's notes in turn, by an eighth or so, until no more fits.
+fn scaled_up(machine: Machine, take order: Order) -> Order {
+  loop {
+    before = copy order
+    for kind, bundles in before {
+      order[kind] = most_that_fits(machine, order, kind, bundles + bundles.ceil_div(8))
+        else panic("the order fits as it is")
+    }
+
+    if order == before { return order }
+  }
+}
+
+// A power of two, so that halving it ends at one bundle.
+pub fn longest_step(order: Order) -> Size {
+  var step = 1
+  while order.any(bundles => bundles > 2 * step) { step *= 2 }
+  step
+}
+
+// The orders with `step` bundles more or fewer of one note. What's added may come at the cost of
+// another note: either as little of it as makes room, or about the same amount of money.
+pub fn steps_from(machine: Machine, order: Order, step: Size) -> List<Order> {
+  var orders = List<Order>()
+  for kind, supplied in machine.denominations {
+    orders.push(with_fewer(order, kind, step))
+    if step > machine.insured_limit / supplied.bundle_value() { continue }
+
+    raised = with_bundles(order, kind, order[kind] + step)
+    orders.push(raised)
+    for other, traded in machine.denominations {
+      if other == kind or order[other] == 0 { continue }
+      if most_that_fits(machine, raised, other, order[other]) is some(kept) {
+        orders.push(with_bundles(raised, other, kept))
+      }
+
+      same_money = step * supplied.bundle_value() / traded.bundle_value()
+      orders.push(with_fewer(raised, other, same_money))
+      orders.push(with_fewer(raised, other, same_money + 1))
+    }
+  }
+
+  orders.filter(each => fits(machine, each))
+}
+
+// The orders that differ by one bundle in any number of notes.
+pub fn nudges_from(machine: Machine, order: Order) -> List<Order> {
+  var orders: List<Order> = [order.map(bundles => Size(max(bundles - 1, 0)))]
+  for kind, bundles in order {
+    for lowest in copy orders {
+      for more in lowest[kind] + 1..=bundles + 1 {
+        nudged = with_bundles(lowest, kind, more)
+        if fits(machine, nudged) { orders.push(nudged) }
+      }
+    }
+  }
+
+  orders
+}
+
+// The most bundles of one note, up to `ceiling`, that fit beside the rest of an order. Returns none
+// if the rest doesn't fit by itself.
+fn most_that_fits(machine: Machine, order: Order, kind: Size, ceiling: Size) -> Size? {
+  var fitting = -1, too_many = ceiling + 1
+  while too_many - fitting > 1 {
+    middle = (fitting + too_many) / 2
+    if fits(machine, with_bundles(order, kind, middle)) {
+      fitting = middle
+    } else {
+      too_many = middle
+    }
+  }
+
+  Size.of(fitting)
+}
+
+fn with_bundles(order: Order, kind: Size, bundles: Size) -> Order {
+  var changed = copy order
+  changed[kind] = bundles
+  changed
+}
+
+// Removes that many bundles, or all there are.
+fn with_fewer(order: Order, kind: Size, bundles: Size) -> Order {
+  with_bundles(order, kind, max(order[kind] - bundles, 0))
+}

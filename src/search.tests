@@ -1,0 +1,58 @@
+import random
+import ./payout
+import ./samples { Demand, periods_of, periods_of_tens, small_machine }
+
+fn score_of(machine: Machine, periods: [Period], order: Order) -> Score {
+  mix = pack(machine, order) else panic("the order fits")
+  replay.score(mix, machine.payout, periods)
+}
+
+fn busy_periods(seed: Int) -> List<Period> {
+  amounts = [10, 20, 20, 30, 40, 50, 50, 60, 60, 80, 100, 100, 150, 200, 300]
+  var rng = random.new(u64(seed)), periods = List.filled(3, List<Int>())
+  for edit period in periods {
+    for _ in 0..40 + rng.below(20) { period.push(amounts[rng.below(amounts.size)]) }
+  }
+
+  periods_of(periods)
+}
+
+// A local search can miss the best mix, so this guards its quality on fixed cases.
+test "the local search finds the best score on these busy machines" {
+  machine = small_machine([120, 100, 80], each(3500, 5000, 20_000), each(payout.Method.all))
+  periods = busy_periods(each(1..5))
+  local = best_order(machine, periods, budget: 0)
+  exhaustive = best_order(machine, periods)
+  expect exhaustive.effort.is_exhaustive and not local.effort.is_exhaustive
+  expect local.effort.mixes_tried < exhaustive.effort.mixes_tried
+  expect score_of(machine, periods, local.order) == score_of(machine, periods, exhaustive.order)
+}
+
+type Capacity = Int where 1 <= it <= 90
+type Limit = Int where 1 <= it <= 5000
+
+test "one bundle more or fewer never improves on the local search" (
+  capacities: [Capacity; 3],
+  limit: Limit,
+  method: payout.Method,
+  demand: Demand,
+) {
+  machine = small_machine(capacities.map(capacity => Int(capacity)), limit, method)
+  periods = periods_of_tens(demand)
+  best = best_order(machine, periods, budget: 0).order
+  for kind, bundles in best {
+    for changed in [max(bundles - 1, 0), bundles + 1] {
+      var other = copy best
+      other[kind] = changed
+      if fits(machine, other) {
+        expect not score_of(machine, periods, other).beats(score_of(machine, periods, best))
+      }
+    }
+  }
+}
+
+test "every order is listed, unless there are too many" {
+  machine = small_machine([20])
+  expect every_order(machine, max_orders: 7)?.size == 7
+  expect every_order(machine, max_orders: 6) is none
+}
