@@ -24,14 +24,15 @@ pub fn score(mix: [Fill], rule: Rule, periods: [Period]) -> Score {
   total
 }
 
-// A customer who is refused leaves, and doesn't try another amount.
-fn serve(
+// A customer who is refused leaves, and doesn't try another amount. `on_refusal` gets their
+// position in `withdrawals`, and the notes that couldn't pay them.
+pub fn serve(
   edit stock: Stock,
   rule: Rule,
   withdrawals: [Withdrawal],
-  on_refusal: fn(Withdrawal, Stock),
+  on_refusal: fn(Size, Stock),
 ) {
-  for withdrawal in withdrawals {
-    if not stock.pay(rule, withdrawal.amount) { on_refusal(withdrawal, stock) }
+  for customer, withdrawal in withdrawals {
+    if not stock.pay(rule, withdrawal.amount) { on_refusal(customer, stock) }
   }
 }
