@@ -1,0 +1,128 @@
+// The report that the planner reads about one machine.
+import unicode
+import ./history { History }
+import ./machine { Fault, Fill, Machine, Mix, total_value }
+import ./plan { Proposal }
+import ./replay
+import ./weak_spots { WeakSpot }
+
+// Each table of failing amounts has at most `max_amounts` rows.
+pub fn describe(machine: Machine, past: History, proposal: Proposal, max_amounts: Size) -> Text {
+  var sections: List<Text> = [
+    heading(machine, past),
+    comparison(machine, past, proposal.mix),
+    verdict(machine, proposal),
+  ]
+  if machine.current is some(current) and current != proposal.mix {
+    spots = weak_spots.on_schedule(machine, current, past.periods)
+    if not spots.is_empty() {
+      sections.push(spot_table("First to fail with the current mix:", spots, max_amounts))
+    }
+  }
+
+  sections.append(outlook(machine, past, proposal.mix, max_amounts))
+  sections.join("\n")
+}
+
+fn heading(machine: Machine, past: History) -> Text {
+  withdrawals = past.withdrawal_count().with_noun("withdrawal")
+  interval = machine.refill_days.with_noun("day")
+  var text = "== {machine.name} ==\n"
+  text.add("{withdrawals} from {past.first} to {past.last}, {interval} between refills\n")
+  if past.day_count() < machine.refill_days {
+    covered = past.day_count().with_noun("day")
+    text.add(
+      "Warning: the withdrawals cover only {covered}, so the mix may not last until a refill.\n"
+    )
+  }
+
+  text
+}
+
+fn comparison(machine: Machine, past: History, proposed: Mix) -> Text {
+  var labels: List<Text> = [""]
+  for cassette in 1..=machine.capacities.size { labels.push("Cassette {cassette}") }
+  labels.extend(["Cash loaded", "Idle at refill, on average", "Withdrawals refused"])
+
+  var columns: List<List<Text>> = [labels]
+  if machine.current is some(current) { columns.push(column("Current", machine, past, current)) }
+  columns.push(column("Proposed", machine, past, proposed))
+  rows = List.filled_by(labels.size, row => columns.map(cells => cells[row]))
+  unicode.format_table(rows, [:left, :right, :right])
+}
+
+fn column(title: Str, machine: Machine, past: History, mix: Mix) -> List<Text> {
+  score = replay.score(mix, machine.payout, past.periods)
+  average_idle = Int(score.idle / past.periods.size)
+  var cells: List<Text> = [title]
+  cells.append(mix.map(fill_text))
+  cells.append([total_value(mix), average_idle, score.refused].map(number => number.with_commas()))
+  cells
+}
+
+fn fill_text(fill: Fill) -> Text {
+  if fill.count == 0 { "empty" } else { "{fill.count.with_commas()} x {fill.note.with_commas()}s" }
+}
+
+fn verdict(machine: Machine, proposal: Proposal) -> Text {
+  var text = ""
+  if machine.current is some(current) {
+    if machine.fault(current) is some(fault) {
+      text.add("The current mix isn't valid: {fault_text(fault)}.\n")
+    } else if current == proposal.mix {
+      text.add("Keep the current mix.\n")
+    }
+  }
+
+  tried = proposal.effort.mixes_tried.with_noun("mix", "mixes")
+  extent = if proposal.effort.is_exhaustive { "every possibility" } else { "not every possibility" }
+  text + "Tried {tried}, which is {extent}.\n"
+}
+
+fn fault_text(fault: Fault) -> Text {
+  match fault {
+    :over_capacity(cassette) => "cassette {cassette + 1} is over its capacity"
+    :not_supplied(cassette) =>
+      "cassette {cassette + 1} has a note that isn't among the denominations"
+    :broken_bundle(cassette) => "cassette {cassette + 1} has part of a bundle"
+    :over_insured_limit => "it's over the insured limit"
+  }
+}
+
+// A good mix refuses little, so this also shows what would go next if it had to last longer.
+fn outlook(machine: Machine, past: History, mix: Mix, max_amounts: Size) -> List<Text> {
+  on_time = weak_spots.on_schedule(machine, mix, past.periods)
+  already_failing = Set.of(on_time.map(spot => spot.amount))
+  late = weak_spots.after_missed_refill(machine, mix, past.periods)
+    .filter(spot => not already_failing.has(spot.amount))
+
+  var sections = List<Text>()
+  if on_time.is_empty() {
+    sections.push("The proposed mix pays every withdrawal.\n")
+  } else {
+    sections.push(spot_table("First to fail with the proposed mix:", on_time, max_amounts))
+  }
+
+  if late.is_empty() {
+    sections.push("If it misses a refill, no further amount fails.\n")
+  } else {
+    sections.push(spot_table("Next to fail if it misses a refill:", late, max_amounts))
+  }
+
+  sections
+}
+
+fn spot_table(title: Str, spots: [WeakSpot], max_amounts: Size) -> Text {
+  var rows: List<List<Text>> = [["Amount", "From day", "Cash still inside", "Times refused"]]
+  for spot in spots.first_items(max_amounts) {
+    numbers: [Int; 4] = [spot.amount, spot.soonest.day, spot.soonest.cash_left, spot.times]
+    rows.push(numbers.map(number => number.with_commas()))
+  }
+
+  var text = "{title}\n{unicode.format_table(rows, [:right; 4])}"
+  if spots.size > max_amounts {
+    text.add("and {(spots.size - max_amounts).with_noun("more amount")}\n")
+  }
+
+  text
+}
