@@ -7,6 +7,7 @@ import ./history { History, Request }
 import ./machine { Machine, parse_fleet }
 import ./plan
 import ./report
+import ./slip
 
 type RowCount = Int where 1 <= it <= 1_000_000
 
@@ -14,6 +15,7 @@ type RowCount = Int where 1 <= it <= 1_000_000
 data Options {
   machines: cli.File,     // a JSON file that describes the machines
   withdrawals: cli.File,  // a CSV file with the columns machine, date and amount
+  slips: cli.File?,       // save the packing slips here, instead of printing them
   amounts: RowCount = 5,  // how many failing amounts to list in each table
 }
 
@@ -56,12 +58,33 @@ fn print(text: Str) {
   }
 }
 
+fn check_slips_file(options: Options) {
+  slips = options.slips else return
+  is_input = (io.is_same_file(slips.path(), options.machines.path())
+      or io.is_same_file(slips.path(), options.withdrawals.path())) catch e {
+    fail Failure.bad_input("{e.unquoted()}")
+  }
+
+  if is_input {
+    fail Failure.bad_input("--slips would overwrite one of the inputs")
+  }
+}
+
 fn run(options: Options) {
   fleet = read_machines(options.machines)
   histories = read_histories(options.withdrawals, fleet)
+  check_slips_file(options)
+
+  // A large fleet takes minutes, so each report is printed as soon as it's ready.
+  var slips = List<Text>()
   for i, machine in fleet {
     proposal = plan.propose(machine, histories[i].periods)
     print(report.describe(machine, histories[i], proposal, options.amounts) + "\n")
+    slips.push(slip.write(machine, proposal.mix))
+  }
+
+  io.save_or_print(options.slips?.path(), add => add(slips.join("\n\n"))) catch e {
+    fail Failure.write_failed("the slips weren't written: {e.unquoted()}")
   }
 }
 

@@ -1,5 +1,8 @@
 // These tests run the real main on a simulated machine.
-import server/scenarios { CommandResult, run_command, start_command, write_file }
+import server/scenarios {
+  CommandResult, check_all_or_nothing, check_concurrent, read_file, run_command, start_command,
+  write_file,
+}
 
 const machines = `
   [{"name": "Kiosk", "capacities": [10, 10], "refill_days": 2, "insured_limit": 500,
@@ -62,9 +65,21 @@ const kiosk_report = """
 
   """
 
+const kiosk_slip = """
+  PACKING SLIP: Kiosk
+  Cassette  Note  Bundles  Notes  Value
+  1           20    3 x 2      6    120
+  2           50    1 x 2      2    100
+  Total                        8    220
+
+  Insured limit: 500
+  Packed by: ______________  Checked by: ______________  Date: __________
+
+  """
+
 test "the report matches one that was worked out by hand" with scenarios {
   with_tool(() => {
-    expect run_command("m.json w.csv") == CommandResult { stdout: kiosk_report }
+    expect run_command("m.json w.csv") == CommandResult { stdout: kiosk_report + kiosk_slip }
     expect run_command("m.json w.csv --amounts 1").stdout
       .contains("480              1\nand 1 more amount\n")
   })
@@ -101,7 +116,7 @@ test "withdrawals at other machines are skipped, with a message" with scenarios 
   with_tool(() => {
     write_file("w.csv", withdrawals + "kiosk,2026-03-02,,20\n")
     expect run_command("m.json w.csv") == CommandResult {
-      stdout: kiosk_report,
+      stdout: kiosk_report + kiosk_slip,
       stderr: "cassette-mix: skipped 1 withdrawal at \"kiosk\", which isn't a listed machine\n",
     }
   })
@@ -123,6 +138,37 @@ test "bad input exits with 2 before anything is planned" with scenarios {
     write_file("w.csv", withdrawals + "Kiosk,2026-03-05,,-20\n")
     expect run_command("m.json w.csv")
       == refusal("w.csv: line 7: the amount must be a whole number from 1 to 1,000,000,000,000")
+  })
+}
+
+test "slips can be saved, but not over an input" with scenarios {
+  with_tool(() => {
+    expect run_command("m.json w.csv --slips s.txt") == CommandResult { stdout: kiosk_report }
+    expect read_file("s.txt") == kiosk_slip
+    for input in ["m.json", "./w.csv"] {
+      expect run_command("m.json w.csv --slips {input}")
+        == refusal("--slips would overwrite one of the inputs")
+    }
+
+    expect run_command("m.json w.csv --slips no/s.txt") == CommandResult {
+      exit_code: 3,
+      stdout: kiosk_report,
+      stderr: "cassette-mix: the slips weren't written: no/s.txt: no such file or folder\n",
+    }
+  })
+}
+
+test "whatever fails, the saved slips are the old ones or the new ones" with scenarios {
+  with_tool(() => {
+    write_file("s.txt", "last week's slips")
+    check_all_or_nothing("m.json w.csv --slips s.txt")
+  })
+}
+
+test "two runs that save to one file don't mix their slips" with scenarios {
+  with_tool(() => {
+    write_file("low.json", machines.replace("500", "100"))
+    check_concurrent("m.json w.csv --slips s.txt", "low.json w.csv --slips s.txt")
   })
 }
 

@@ -25,9 +25,10 @@ expect_line() {
   grep -Eqx -- "$2" "$1" || { echo "expected '$2' in $1, but got: $(cat "$1")"; exit 1; }
 }
 
-"$PROGRAM" machines.json withdrawals.csv > report
+"$PROGRAM" machines.json withdrawals.csv --slips slips > report
 
 # The current mix refuses every sixty. No whole bundles cover the week with less than 121,000.
 expect_line report 'Withdrawals refused +14,600 +0'
 expect_line report 'Cash loaded +240,000 +121,000'
 expect_line report 'Tried .* mixes, which is not every possibility\.'
+expect_line slips 'Total +[0-9,]+ +121,000'
