@@ -14,7 +14,9 @@ const exhaustive_budget = 100_000_000
 // Packing and remembering an order takes about as long as replaying this many withdrawals.
 const cost_of_an_order = 500
 
-// How many of the best results of the first sweeps get a closer look.
+// A local search sweeps from this many of the best starting orders, and polishes this many of the
+// best results.
+const start_count = 64
 const finalist_count = 8
 
 pub data Effort { mixes_tried: Size, is_exhaustive: Bool }
@@ -58,17 +60,11 @@ fn every_order(machine: Machine, max_orders: Size) -> List<Order>? {
 }
 
 fn Search.explore(edit self) -> Trial {
-  var trials = List<Trial>()
-  for start in moves.starting_orders(@machine) {
-    first = @best_of([start])
-    trials.push(@sweep(first))
-  }
-
-  trials.sort_with((a, b) => a.score.beats(b.score))
-  trials.dedup()
-  var finished = List<Order>()
-  for finalist in trials.first_items(finalist_count) { finished.push(@polish(finalist).order) }
-  @best_of(finished)
+  starts = @ranked(moves.starting_orders(@machine))
+  swept = starts.first_items(start_count).map(start => @sweep(start).order)
+  finalists = @ranked(swept)
+  polished = finalists.first_items(finalist_count).map(finalist => @polish(finalist).order)
+  @best_of(polished)
 }
 
 // Takes long steps while they help, and then shorter ones, down to a single bundle.
@@ -93,9 +89,12 @@ fn Search.polish(edit self, start: Trial) -> Trial {
   }
 }
 
-// Replays the orders that are new, and returns the best of them all. The first wins a tie.
-fn Search.best_of(edit self, orders: [Order]) -> Trial {
-  untried = Set.of(orders.filter(order => not @scores.has(order))).keys()
+fn Search.best_of(edit self, orders: [Order]) -> Trial { @ranked(orders)[0] }
+
+// Replays the orders that are new, and returns each order once, best first. The earlier wins a tie.
+fn Search.ranked(edit self, orders: [Order]) -> List<Trial> {
+  different = Set.of(orders).keys()
+  untried = different.filter(order => not @scores.has(order))
   scores = parallel.map(untried, order => {
     mix = pack(@machine, order) else panic("only orders that fit are tried")
     replay.score(mix, @machine.payout, @periods)
@@ -103,12 +102,11 @@ fn Search.best_of(edit self, orders: [Order]) -> Trial {
 
   for i, order in untried { @scores[order] = scores[i] }
 
-  var best: Trial? = none
-  for order in orders {
-    score = @scores.get(order) else panic("every order has been replayed")
-    if best is some(leader) and not score.beats(leader.score) { continue }
-    best = Trial { order, score }
-  }
+  var trials = different.map(order => Trial {
+    order,
+    score: @scores.get(order) else panic("every order has been replayed"),
+  })
 
-  best else panic("there's at least one order")
+  trials.sort_with((a, b) => a.score.beats(b.score))
+  trials
 }

@@ -1,4 +1,5 @@
 import random
+import ./machine { Denomination }
 import ./payout
 import ./samples { Demand, periods_of, periods_of_tens, small_machine }
 
@@ -55,4 +56,20 @@ test "every order is listed, unless there are too many" {
   machine = small_machine([20])
   expect every_order(machine, max_orders: 7)?.size == 7
   expect every_order(machine, max_orders: 6) is none
+}
+
+test "the largest numbers that are allowed don't overflow" {
+  machine = Machine {
+    ..small_machine([1_000_000; 12], insured_limit: 1_000_000_000_000),
+    denominations: [
+      Denomination { note: 1, bundle: 1 },
+      Denomination { note: 1_000_000_000, bundle: 1_000_000 },
+      Denomination { note: 500_000_000, bundle: 1 },
+    ],
+    payout: payout.Rule { method: each(payout.Method.all), max_notes: 1_000_000 },
+  }
+
+  periods = periods_of([[1_000_000_000_000]])
+  order = best_order(machine, periods, budget: 0).order
+  expect order == [0, 0, 2000]
 }
