@@ -1,4 +1,6 @@
 // The payout rules: which notes a machine picks to pay an amount.
+part payout_lemmas
+
 import ./cash { Note, NoteCount, PositiveCount }
 
 // All of a machine's notes of one value, whichever cassettes they're in.
@@ -13,6 +15,8 @@ pub spec fn is_descending(piles: [Pile]) -> Bool {
   }
 }
 
+pub spec fn worth(piles: [Pile]) -> Int { piles.sum(pile => pile.note * pile.count) }
+
 // Whether each `piles[i]` has `picks[i]` notes to give, and those add up to exactly `amount`.
 pub spec fn pays(picks: [Int], piles: [Pile], amount: Int) -> Bool {
   if picks.size != piles.size { return false }
@@ -26,6 +30,13 @@ pub spec fn pays(picks: [Int], piles: [Pile], amount: Int) -> Bool {
 pub fn Rule.pick(self, piles: [Pile], amount: Size, edit picks: [Int]) -> Bool {
   proved require picks.size == piles.size, is_descending(piles)
   claim if result { pays(picks, piles, amount) and picks.sum() <= @max_notes }
+
+  // Under fewest notes, nobody is refused who could be paid, and no payout has fewer notes.
+  claim every other: List<Int> {
+    if @method is :fewest_notes and pays(other, piles, amount) and other.sum() <= @max_notes {
+      result and picks.sum() <= other.sum()
+    }
+  }
 
   match @method {
     :largest_first => largest_first(piles, amount, @max_notes, edit picks)
@@ -61,11 +72,29 @@ fn fewest_notes(
     picks == old picks
   }
 
+  claim every other: List<Int> {
+    if pays(other, piles, amount) and other.sum() <= max_notes {
+      result is some(used) and used <= other.sum()
+    }
+  }
+
   top = piles.first() else return if amount == 0 { 0 } else { none }
   next_note = if piles.size > 1 { piles[1].note } else { 0 }
   var fewest: NoteCount? = none, allowed: Int = max_notes
+  prove every other: List<Int> {
+    if pays(other, piles, amount) { other[0] <= amount / top.note }
+  } by {
+    if pays(other, piles, amount) {
+      amount_is_bounded(other[1..], piles[1..], amount - other[0] * top.note, next_note)
+    }
+  }
+
   for count in reverse 0..min(top.count, amount / top.note) + 1 {
-    invariant allowed <= max_notes
+    invariant allowed == if fewest is some(used) { used - 1 } else { max_notes }
+    invariant every other: List<Int> {
+      if pays(other, piles, amount) and other.sum() <= allowed { other[0] < count }
+    }
+
     invariant if fewest is some(used) {
       pays(picks, piles, amount) and picks.sum() == used and used <= max_notes
     } else {
@@ -75,7 +104,18 @@ fn fewest_notes(
     rest = amount - count * top.note
 
     // Each top note that's given up takes at least one smaller note, so it only gets worse.
-    if count > allowed or rest > (allowed - count) * next_note { break }
+    if count > allowed or rest > (allowed - count) * next_note {
+      prove every other: List<Int> {
+        not (pays(other, piles, amount) and other.sum() <= allowed)
+      } by {
+        if pays(other, piles, amount) and other.sum() <= allowed {
+          fewer_top_notes_need_more(other, piles, amount, next_note, count, allowed)
+        }
+      }
+
+      break
+    }
+
     if fewest_notes(piles[1..], rest, allowed - count, edit picks[1..]) is some(others) {
       picks[0] = count
       fewest = count + others
@@ -90,9 +130,24 @@ fn fewest_notes(
 
 // Spots most of the amounts that no combination pays, which saves trying every combination.
 fn is_hopeless(piles: [Pile], amount: Size) -> Bool {
+  claim every picks: List<Int> {
+    if result { not pays(picks, piles, amount) }
+  }
+
   var step = 0
-  for pile in piles {
-    if pile.count > 0 { step = step.gcd(pile.note) }
+  for done, pile in piles {
+    invariant step >= 0 and are_multiples(piles[..done], step)
+
+    if pile.count > 0 {
+      proof divisor_keeps_multiples(piles[..done], step, step.gcd(pile.note))
+      step = step.gcd(pile.note)
+    }
+  }
+
+  prove every picks: List<Int> {
+    if pays(picks, piles, amount) { amount <= worth(piles) and (step == 0 or amount % step == 0) }
+  } by {
+    if pays(picks, piles, amount) { amount_is_possible(picks, piles, amount, step) }
   }
 
   amount > piles.sum(pile => pile.note * pile.count) or (step > 0 and amount % step != 0)

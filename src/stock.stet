@@ -1,15 +1,13 @@
 // The notes in a machine. They come only from a mix, and leave only by a payout.
 import ./cash { Amount }
 import ./machine { Fill }
-import ./payout { Pile, Rule, is_descending, pays }
+import ./payout { Pile, Rule, is_descending, pays, worth }
 
 pub type Stock {
   pub readonly piles: List<Pile>,
   picks: List<Int>,  // scratch space for the payout rule
 }
   claim @picks.size == @piles.size, is_descending(@piles)
-
-pub spec fn worth(piles: [Pile]) -> Int { piles.sum(pile => pile.note * pile.count) }
 
 // Cassettes with the same note make one pile, since a machine moves on when one is empty.
 pub fn Stock.new(mix: [Fill]) -> Stock {

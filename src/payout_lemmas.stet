@@ -1,0 +1,59 @@
+// Why the shortcuts in `fewest_notes` skip no payout that it needs.
+part of payout
+
+proof fn amount_is_bounded(picks: [Int], piles: [Pile], amount: Int, largest: Int) {
+  require pays(picks, piles, amount), every pile in piles { pile.note <= largest }
+  claim picks.sum() >= 0 and 0 <= amount <= picks.sum() * largest
+
+  if piles.size > 0 {
+    amount_is_bounded(picks[1..], piles[1..], amount - picks[0] * piles[0].note, largest)
+  }
+}
+
+// If a payout with `count` top notes or fewer is short enough, `count` itself passes the test.
+proof fn fewer_top_notes_need_more(
+  picks: [Int],
+  piles: [Pile],
+  amount: Int,
+  next_note: Int,
+  count: Int,
+  allowed: Int,
+) {
+  require piles.size > 0, pays(picks, piles, amount), picks.sum() <= allowed
+  require 0 <= next_note <= piles[0].note, every pile in piles[1..] { pile.note <= next_note }
+  require picks[0] <= count, count * piles[0].note <= amount
+  claim count <= allowed and amount - count * piles[0].note <= (allowed - count) * next_note
+
+  amount_is_bounded(picks[1..], piles[1..], amount - picks[0] * piles[0].note, next_note)
+  mul_monotonic(next_note, piles[0].note, count - picks[0])
+  mul_monotonic(picks[1..].sum(), allowed - picks[0], next_note)
+}
+
+// Whether every note that's left is a multiple of `step`.
+spec fn are_multiples(piles: [Pile], step: Int) -> Bool {
+  every pile in piles { pile.count == 0 or (step > 0 and pile.note % step == 0) }
+}
+
+proof fn divisor_keeps_multiples(piles: [Pile], step: Int, divisor: Int) {
+  require are_multiples(piles, step), divisor > 0, step % divisor == 0
+  claim are_multiples(piles, divisor)
+
+  prove every pile in piles { pile.count == 0 or pile.note % divisor == 0 } by {
+    if pile.count > 0 {
+      division_is_unique(pile.note, divisor, pile.note / step * (step / divisor), 0)
+    }
+  }
+}
+
+proof fn amount_is_possible(picks: [Int], piles: [Pile], amount: Int, step: Int) {
+  require pays(picks, piles, amount), step >= 0, are_multiples(piles, step)
+  claim 0 <= amount <= worth(piles) and (step == 0 or amount % step == 0)
+
+  if piles.size > 0 {
+    rest = amount - picks[0] * piles[0].note
+    amount_is_possible(picks[1..], piles[1..], rest, step)
+    if picks[0] > 0 {
+      division_is_unique(amount, step, rest / step + picks[0] * (piles[0].note / step), 0)
+    }
+  }
+}
