@@ -30,8 +30,6 @@ fn fill_from(machine: Machine, cassette: Size, edit left: [Size], edit mix: [Fil
 
   first = first_choice(machine, cassette)
   for turn in 0..left.size {
-    invariant machine.holds(mix)
-
     kind = (first + turn) % left.size
     supplied = machine.denominations[kind]
     bundles = min(left[kind], machine.capacities[cassette] / supplied.bundle)

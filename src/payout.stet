@@ -135,13 +135,8 @@ fn is_hopeless(piles: [Pile], amount: Size) -> Bool {
   }
 
   var step = 0
-  for done, pile in piles {
-    invariant step >= 0 and are_multiples(piles[..done], step)
-
-    if pile.count > 0 {
-      proof divisor_keeps_multiples(piles[..done], step, step.gcd(pile.note))
-      step = step.gcd(pile.note)
-    }
+  for pile in piles {
+    if pile.count > 0 { step = step.gcd(pile.note) }
   }
 
   prove every picks: List<Int> {

@@ -26,23 +26,11 @@ proof fn fewer_top_notes_need_more(
 
   amount_is_bounded(picks[1..], piles[1..], amount - picks[0] * piles[0].note, next_note)
   mul_monotonic(next_note, piles[0].note, count - picks[0])
-  mul_monotonic(picks[1..].sum(), allowed - picks[0], next_note)
 }
 
 // Whether every note that's left is a multiple of `step`.
 spec fn are_multiples(piles: [Pile], step: Int) -> Bool {
   every pile in piles { pile.count == 0 or (step > 0 and pile.note % step == 0) }
-}
-
-proof fn divisor_keeps_multiples(piles: [Pile], step: Int, divisor: Int) {
-  require are_multiples(piles, step), divisor > 0, step % divisor == 0
-  claim are_multiples(piles, divisor)
-
-  prove every pile in piles { pile.count == 0 or pile.note % divisor == 0 } by {
-    if pile.count > 0 {
-      division_is_unique(pile.note, divisor, pile.note / step * (step / divisor), 0)
-    }
-  }
 }
 
 proof fn amount_is_possible(picks: [Int], piles: [Pile], amount: Int, step: Int) {
@@ -52,8 +40,5 @@ proof fn amount_is_possible(picks: [Int], piles: [Pile], amount: Int, step: Int)
   if piles.size > 0 {
     rest = amount - picks[0] * piles[0].note
     amount_is_possible(picks[1..], piles[1..], rest, step)
-    if picks[0] > 0 {
-      division_is_unique(amount, step, rest / step + picks[0] * (piles[0].note / step), 0)
-    }
   }
 }

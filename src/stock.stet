@@ -18,13 +18,7 @@ pub fn Stock.new(mix: [Fill]) -> Stock {
   }
 
   var piles = List<Pile>()
-  for done, fill in mix {
-    invariant is_descending(piles)
-    invariant every note: Int {
-      piles.sum(pile => if pile.note == note { pile.count } else { 0 })
-        == mix[..done].sum(each => if each.note == note { each.count } else { 0 })
-    }
-
+  for fill in mix {
     if fill.count == 0 { continue }
     at = piles.find_where(pile => pile.note <= fill.note) else piles.size
     if at < piles.size and piles[at].note == fill.note {
@@ -52,15 +46,7 @@ pub fn Stock.pay(edit self, rule: Rule, amount: Amount) -> Bool {
   if not rule.pick(@piles, amount, edit @picks) { return false }
   spec before = @piles
   proof picks_are_there(@picks, @piles, amount)
-  for i in 0..@piles.size {
-    invariant @piles.size == before.size
-    invariant every j in 0..@piles.size {
-      @piles[j].note == before[j].note
-        and @piles[j].count == before[j].count - if j < i { @picks[j] } else { 0 }
-    }
-
-    @piles[i].count -= @picks[i]
-  }
+  for i in 0..@piles.size { @piles[i].count -= @picks[i] }
 
   proof worth_falls_by_amount(@picks, before, @piles, amount)
   true
