@@ -74,4 +74,9 @@ pub fn History.new(
 
 pub fn History.withdrawal_count(self) -> Int { @periods.sum(period => period.withdrawals.size) }
 
-pub fn History.day_count(self) -> Int { time.days_between(@first, @last) + 1 }
+// Whether the dates span all the days from some refill to the next.
+pub fn History.covers_a_period(self, refill_days: RefillDays) -> Bool {
+  first_day = @periods[0].withdrawals[0].day
+  days_before_refill = (1 - first_day).floor_mod(refill_days)
+  time.days_between(@first, @last) + 1 >= days_before_refill + refill_days
+}

@@ -104,11 +104,14 @@ test "the report says when to keep the current mix" with scenarios {
   })
 }
 
-test "a history that's shorter than one period gets a warning" with scenarios {
+test "a history with no whole period gets a warning" with scenarios {
   with_tool(() => {
-    expect output_with(`days": 2`, `days": 5`)
-      .contains("Warning: the withdrawals cover only 4 days")
+    expect output_with(`days": 2`, `days": 5`).contains("Warning: these dates span no whole")
     expect not output_with(`days": 2`, `days": 4`).contains("Warning")
+
+    // Four days of a four-day period aren't enough if a refill falls among them.
+    write_file("m.json", machines.replace(`days": 2`, `days": 4`).replace("03-02", "03-04"))
+    expect run_command("m.json w.csv").stdout.contains("Warning")
   })
 }
 

@@ -29,11 +29,8 @@ fn heading(machine: Machine, past: History) -> Text {
   interval = machine.refill_days.with_noun("day")
   var text = "== {machine.name} ==\n"
   text.add("{withdrawals} from {past.first} to {past.last}, {interval} between refills\n")
-  if past.day_count() < machine.refill_days {
-    covered = past.day_count().with_noun("day")
-    text.add(
-      "Warning: the withdrawals cover only {covered}, so the mix may not last until a refill.\n"
-    )
+  if not past.covers_a_period(machine.refill_days) {
+    text.add("Warning: these dates span no whole refill period, so the mix may be too small.\n")
   }
 
   text
