@@ -14,3 +14,24 @@
 3. Every cassette is packed with whole bundles, and no more than it can hold.
 4. A machine is never loaded with more cash than it's insured for.
 5. The proposed mix never refuses more of the past withdrawals than a valid current mix does.
+
+## Other rules
+- A refill swaps in freshly packed cassettes, before that day's first customer.
+- Withdrawals are replayed by date and time, and otherwise in the file's order. A row with no time
+  counts as midnight.
+- A customer who is refused doesn't try another amount.
+- Cassettes with the same note act as one.
+- When two payouts have equally few notes, the one with more of the larger notes is used.
+- A period with no withdrawals is left out, as a gap in the records. A first or last period that's
+  only partly covered counts like a whole one, which raises the average idle money that's shown.
+  That average is rounded down. If no period is whole, the report warns of it.
+- A valid current mix is kept unless another is strictly better. One that isn't valid is shown with
+  the reason, and is replaced even by a mix that refuses more.
+- A cassette may be left empty. Packing tries each cassette's current note first.
+- For a missed refill, each load also serves the next period's customers, or its own again if the
+  history has no next period. That table leaves out the amounts that already fail on schedule.
+- Withdrawals at a machine that isn't listed are skipped, with a message. A listed machine with no
+  withdrawals is an error, and so is an amount that's zero, negative or not whole (60.00 is whole).
+- `--slips` replaces its file, but refuses to replace one of the inputs.
+- The spec's "few cassettes" is taken as at most 12. So that sums can't overflow, amounts go up to
+  10^12, a note's value to 10^9, and counts of notes or days to 10^6.

@@ -182,3 +182,26 @@ test "a reader that goes away ends the tool with 141" with scenarios {
     expect process.wait_for_exit(1m) == 141
   })
 }
+
+const example_machines: [u8] = embed "../examples/machines.json"
+const example_withdrawals: [u8] = embed "../examples/withdrawals.csv"
+
+test "each machine in the README's example is planned from its own withdrawals" with scenarios {
+  with_tool(() => {
+    write_file("m.json", example_machines)
+    write_file("w.csv", example_withdrawals)
+    output = run_command("m.json w.csv").stdout
+    starts = ["==", "Withdrawals", "PACKING", "Total"]
+    key_lines = output.lines().filter(line => starts.any(start => line.starts_with(start)))
+    expect key_lines.map(line => line.words().list().join(" ")) == [
+      "== High Street ==",
+      "Withdrawals refused 34 0",
+      "== Station ==",
+      "Withdrawals refused 0",
+      "PACKING SLIP: High Street",
+      "Total 300 11,000",
+      "PACKING SLIP: Station",
+      "Total 220 5,400",
+    ]
+  })
+}
