@@ -66,7 +66,7 @@ the plan will take it that nobody wants those amounts.
 ## The search
 It tries every mix if that takes only a second or two. Otherwise it improves on the most promising
 ones, moving bundles for as long as that helps, and the report says so. That can miss the best mix,
-as it did for 1 of 100 generated machines. On four cores, a year at a busy four-cassette machine
+as it did for 3 of 200 generated machines. On four cores, a year at a busy four-cassette machine
 (100,000 withdrawals) takes a few seconds, and a million withdrawals at one machine take a minute.
 
 ## What's proved, and what's tested
