@@ -17,6 +17,8 @@ pub spec fn is_descending(piles: [Pile]) -> Bool {
 
 pub spec fn worth(piles: [Pile]) -> Int { piles.sum(pile => pile.note * pile.count) }
 
+pub spec fn note_count(piles: [Pile]) -> Int { piles.sum(pile => pile.count) }
+
 // Whether each `piles[i]` has `picks[i]` notes to give, and those add up to exactly `amount`.
 pub spec fn pays(picks: [Int], piles: [Pile], amount: Int) -> Bool {
   if picks.size != piles.size { return false }

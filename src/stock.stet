@@ -1,7 +1,7 @@
 // The notes in a machine. They come only from a mix, and leave only by a payout.
 import ./cash { Amount }
 import ./machine { Fill }
-import ./payout { Pile, Rule, is_descending, pays, worth }
+import ./payout { Pile, Rule, is_descending, note_count, pays, worth }
 
 pub type Stock {
   pub readonly piles: List<Pile>,
@@ -43,12 +43,24 @@ pub fn Stock.pay(edit self, rule: Rule, amount: Amount) -> Bool {
     @piles[i].note == (old @piles)[i].note and 0 <= @piles[i].count <= (old @piles)[i].count
   }
 
+  // No more notes leave it than the rule allows in one payout.
+  claim note_count(old @piles) - note_count(@piles) <= rule.max_notes
+
+  // Under fewest notes, nobody is refused who could be paid, and no payout has fewer notes.
+  claim every other: List<Int> {
+    if rule.method is :fewest_notes
+        and pays(other, old @piles, amount)
+        and other.sum() <= rule.max_notes {
+      result and note_count(old @piles) - note_count(@piles) <= other.sum()
+    }
+  }
+
   if not rule.pick(@piles, amount, edit @picks) { return false }
   spec before = @piles
   proof picks_are_there(@picks, @piles, amount)
   for i in 0..@piles.size { @piles[i].count -= @picks[i] }
 
-  proof worth_falls_by_amount(@picks, before, @piles, amount)
+  proof totals_fall_by_picks(@picks, before, @piles, amount)
   true
 }
 
@@ -61,16 +73,17 @@ proof fn picks_are_there(picks: [Int], piles: [Pile], amount: Int) {
   }
 }
 
-proof fn worth_falls_by_amount(picks: [Int], before: [Pile], after: [Pile], amount: Int) {
+proof fn totals_fall_by_picks(picks: [Int], before: [Pile], after: [Pile], amount: Int) {
   require pays(picks, before, amount), picks.size == before.size, after.size == before.size
   require every i in 0..before.size {
     after[i].note == before[i].note and after[i].count == before[i].count - picks[i]
   }
 
   claim worth(after) == worth(before) - amount
+  claim note_count(after) == note_count(before) - picks.sum()
 
   if before.size > 0 {
-    worth_falls_by_amount(picks[1..], before[1..], after[1..], amount - picks[0] * before[0].note)
+    totals_fall_by_picks(picks[1..], before[1..], after[1..], amount - picks[0] * before[0].note)
   }
 }
 
@@ -82,4 +95,12 @@ test "a machine can be half full and still unable to pay out sixty" {
   expect stock.pay(rule, 120)
   expect not stock.pay(rule, 60)
   expect stock.value() == 140
+}
+
+test "a payout may reach the limit on notes, and one over it takes nothing" {
+  rule = Rule { method: each(payout.Method.all), max_notes: 3 }
+  var stock = Stock([Fill { note: 20, count: 9 }])
+  expect not stock.pay(rule, 80)
+  expect stock.pay(rule, 60)
+  expect stock.piles == [Pile { note: 20, count: 6 }]
 }
