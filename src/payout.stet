@@ -1,5 +1,5 @@
 // The payout rules: which notes a machine picks to pay an amount.
-part payout_lemmas
+part payout_spec, payout_lemmas
 
 import ./cash { Note, NoteCount, PositiveCount }
 
@@ -31,6 +31,7 @@ pub spec fn pays(picks: [Int], piles: [Pile], amount: Int) -> Bool {
 // caller lends `picks`, because a search makes many millions of payouts.
 pub fn Rule.pick(self, piles: [Pile], amount: Size, edit picks: [Int]) -> Bool {
   proved require picks.size == piles.size, is_descending(piles)
+  claim if result { @choice(piles, amount) == picks } else { @choice(piles, amount) is none }
   claim if result { pays(picks, piles, amount) and picks.sum() <= @max_notes }
 
   // Under fewest notes, nobody is refused who could be paid, and no payout has fewer notes.
@@ -51,6 +52,8 @@ pub fn Rule.pick(self, piles: [Pile], amount: Size, edit picks: [Int]) -> Bool {
 fn largest_first(piles: [Pile], amount: Size, max_notes: NoteCount, edit picks: [Int]) -> Bool {
   proved require picks.size == piles.size
   claim if result { pays(picks, piles, amount) and picks.sum() <= max_notes }
+  claim result == (greedy_picks(piles, amount) is some(greedy) and greedy.sum() <= max_notes)
+  claim if result { greedy_picks(piles, amount) == picks }
 
   top = piles.first() else return amount == 0
   count = min(top.count, amount / top.note)
@@ -80,6 +83,11 @@ fn fewest_notes(
     }
   }
 
+  claim if result is not none { shortest_picks(piles, amount, 0) == picks }
+  claim if result is none and shortest_picks(piles, amount, 0) is some(best) {
+    best.sum() > max_notes
+  }
+
   top = piles.first() else return if amount == 0 { 0 } else { none }
   next_note = if piles.size > 1 { piles[1].note } else { 0 }
   var fewest: NoteCount? = none, allowed: Int = max_notes
@@ -103,6 +111,8 @@ fn fewest_notes(
       picks == old picks
     }
 
+    invariant if fewest is not none { shortest_picks(piles, amount, picks[0]) == picks }
+
     rest = amount - count * top.note
 
     // Each top note that's given up takes at least one smaller note, so it only gets worse.
@@ -120,11 +130,16 @@ fn fewest_notes(
 
     if fewest_notes(piles[1..], rest, allowed - count, edit picks[1..]) is some(others) {
       picks[0] = count
+      proof beats_more_top_notes(picks, piles, amount)
       fewest = count + others
       allowed = count + others - 1
     } else if fewest is none and is_hopeless(piles, amount) {
       break
     }
+  }
+
+  prove if fewest is not none { shortest_picks(piles, amount, 0) == picks } by {
+    survives_fewer_top_notes(picks, piles, amount, 0)
   }
 
   fewest

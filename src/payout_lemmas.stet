@@ -42,3 +42,25 @@ proof fn amount_is_possible(picks: [Int], piles: [Pile], amount: Int, step: Int)
     amount_is_possible(picks[1..], piles[1..], rest, step)
   }
 }
+
+// A payout is the best so far if all those with more top notes are longer.
+proof fn beats_more_top_notes(picks: [Int], piles: [Pile], amount: Int) {
+  require piles.size > 0, pays(picks, piles, amount)
+  require shortest_picks(piles[1..], amount - picks[0] * piles[0].note, 0) == picks[1..]
+  require if shortest_picks(piles, amount, picks[0] + 1) is some(rival) {
+    rival.sum() > picks.sum()
+  }
+
+  claim shortest_picks(piles, amount, picks[0]) == picks
+}
+
+// It stays the best if none of those with fewer top notes is shorter.
+proof fn survives_fewer_top_notes(picks: [Int], piles: [Pile], amount: Int, count: Int) {
+  require piles.size > 0, picks.size > 0, 0 <= count <= picks[0]
+  require shortest_picks(piles, amount, picks[0]) == picks
+  claim shortest_picks(piles, amount, count) is some(best)
+    and (best == picks or best.sum() < picks.sum())
+  decreases picks[0] - count
+
+  if count < picks[0] { survives_fewer_top_notes(picks, piles, amount, count + 1) }
+}
