@@ -1,7 +1,7 @@
 // The payout rules: which notes a machine picks to pay an amount.
 part payout_spec, payout_lemmas
 
-import ./cash { Note, NoteCount, PositiveCount }
+import ./cash { Amount, Note, NoteCount, PositiveCount }
 
 // All of a machine's notes of one value, whichever cassettes they're in.
 pub data Pile { note: Note, count: Size }

@@ -49,3 +49,18 @@ spec fn shortest_picks(piles: [Pile], amount: Int, count: Int) -> [Int]? {
     [count] + rest
   }
 }
+
+// The notes that are left after one customer, whether they're paid or refused.
+pub spec fn Rule.leaves(self, piles: [Pile], amount: Amount) -> [Pile] {
+  picks = @choice(piles, amount) else return piles
+  without_picks(piles, picks, amount)
+}
+
+pub spec fn without_picks(piles: [Pile], picks: [Int], amount: Int) -> [Pile] {
+  require pays(picks, piles, amount)
+  claim worth(result) == worth(piles) - amount
+
+  top = piles.first() else return []
+  [Pile { note: top.note, count: top.count - picks[0] }]
+    + without_picks(piles[1..], picks[1..], amount - picks[0] * top.note)
+}

@@ -3,16 +3,29 @@
 import ./history { Period }
 import ./machine { Machine, Mix }
 import ./packing
-import ./replay { score }
+import ./payout { Pile, Rule }
+import ./replay { idle_cash, refusal_count, score }
 import ./search
+import ./stock { Stock }
 
 pub data Proposal { mix: Mix, effort: search.Effort }
+
+spec fn serves_better(load: [Pile], other: [Pile], rule: Rule, periods: [Period]) -> Bool {
+  spared = refusal_count(other, rule, periods) - refusal_count(load, rule, periods)
+  spared > 0 or (spared == 0 and idle_cash(load, rule, periods) < idle_cash(other, rule, periods))
+}
 
 pub fn propose(machine: Machine, periods: [Period]) -> Proposal {
   claim machine.allows(result.mix)
   claim if machine.current is some(now) and machine.allows(now) {
     score(result.mix, machine.payout, periods).refused
       <= score(now, machine.payout, periods).refused
+  }
+
+  // A valid current mix is only replaced by one that refuses fewer customers, or as many with less
+  // idle cash. This doesn't rely on `score` or `beats`.
+  claim if machine.current is some(now) and machine.allows(now) and result.mix != now {
+    serves_better(Stock(result.mix).piles, Stock(now).piles, machine.payout, periods)
   }
 
   outcome = search.best_order(machine, periods)

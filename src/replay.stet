@@ -1,7 +1,7 @@
 // Replays past withdrawals against a mix. Each refill swaps the cassettes for freshly packed ones.
 import ./history { Period, Withdrawal }
 import ./machine { Fill }
-import ./payout { Rule }
+import ./payout { Pile, Rule, worth }
 import ./stock { Stock }
 
 // `idle` is the cash that's left at the end of each period, added up over all of them.
@@ -12,12 +12,55 @@ pub fn Score.beats(self, other: Score) -> Bool {
   @refused < other.refused or (@refused == other.refused and @idle < other.idle)
 }
 
+// What's left of one load once these customers have come, in order.
+spec fn left_after(load: [Pile], rule: Rule, withdrawals: [Withdrawal]) -> [Pile] {
+  last = withdrawals.last() else return load
+  rule.leaves(left_after(load, rule, withdrawals[..withdrawals.size - 1]), last.amount)
+}
+
+// The withdrawals that the rule can't pay from what the earlier customers left of one load.
+spec fn refusals(load: [Pile], rule: Rule, withdrawals: [Withdrawal]) -> [Withdrawal] {
+  last = withdrawals.last() else return []
+  earlier = withdrawals[..withdrawals.size - 1]
+  is_refused = rule.choice(left_after(load, rule, earlier), last.amount) is none
+  refusals(load, rule, earlier) + if is_refused { [last] } else { [] }
+}
+
+// The number of customers who are refused, if every period starts from this load.
+pub spec fn refusal_count(load: [Pile], rule: Rule, periods: [Period]) -> Int {
+  periods.sum(period => refusals(load, rule, period.withdrawals).size)
+}
+
+// The cash that's left at the ends of those periods.
+pub spec fn idle_cash(load: [Pile], rule: Rule, periods: [Period]) -> Int {
+  periods.sum(period => worth(left_after(load, rule, period.withdrawals)))
+}
+
+// No cash appears or vanishes: a load falls by what was asked for, less what was refused. So a
+// replay can't pass over a customer, or show no refusals for a load that's too small.
+pub proof fn cash_is_accounted_for(load: [Pile], rule: Rule, withdrawals: [Withdrawal]) {
+  spec asked = withdrawals.sum(withdrawal => withdrawal.amount)
+  spec refused = refusals(load, rule, withdrawals).sum(withdrawal => withdrawal.amount)
+  claim worth(left_after(load, rule, withdrawals)) == worth(load) - (asked - refused)
+  claim asked - refused <= worth(load)
+
+  if withdrawals.size > 0 {
+    cash_is_accounted_for(load, rule, withdrawals[..withdrawals.size - 1])
+  }
+}
+
 pub fn score(mix: [Fill], rule: Rule, periods: [Period]) -> Score {
+  claim result.refused == refusal_count(Stock(mix).piles, rule, periods)
+  claim result.idle == idle_cash(Stock(mix).piles, rule, periods)
+
   full = Stock(mix)
   var total = Score { refused: 0, idle: 0 }
-  for period in periods {
+  for at, period in periods {
+    invariant total.refused == refusal_count(full.piles, rule, periods[..at])
+    invariant total.idle == idle_cash(full.piles, rule, periods[..at])
+
     var stock = copy full
-    serve(edit stock, rule, period.withdrawals, (_, _) => total.refused += 1)
+    total.refused += serve(edit stock, rule, period.withdrawals, (_, _) => {})
     total.idle += stock.value()
   }
 
@@ -25,14 +68,25 @@ pub fn score(mix: [Fill], rule: Rule, periods: [Period]) -> Score {
 }
 
 // A customer who is refused leaves, and doesn't try another amount. `on_refusal` gets their
-// position in `withdrawals`, and the notes that couldn't pay them.
+// position in `withdrawals`, and the notes that couldn't pay them. Returns the number refused.
 pub fn serve(
   edit stock: Stock,
   rule: Rule,
   withdrawals: [Withdrawal],
   on_refusal: fn(Size, Stock),
-) {
+) -> Int {
+  claim result == refusals(old stock.piles, rule, withdrawals).size
+  claim stock.piles == left_after(old stock.piles, rule, withdrawals)
+
+  var refused = 0
   for customer, withdrawal in withdrawals {
-    if not stock.pay(rule, withdrawal.amount) { on_refusal(customer, stock) }
+    invariant refused == refusals(old stock.piles, rule, withdrawals[..customer]).size
+    invariant stock.piles == left_after(old stock.piles, rule, withdrawals[..customer])
+
+    if stock.pay(rule, withdrawal.amount) { continue }
+    refused += 1
+    on_refusal(customer, stock)
   }
+
+  refused
 }

@@ -1,7 +1,7 @@
 // The notes in a machine. They come only from a mix, and leave only by a payout.
 import ./cash { Amount }
 import ./machine { Fill }
-import ./payout { Pile, Rule, is_descending, note_count, pays, worth }
+import ./payout { Pile, Rule, is_descending, note_count, pays, without_picks, worth }
 
 pub type Stock {
   pub readonly piles: List<Pile>,
@@ -16,6 +16,9 @@ pub fn Stock.new(mix: [Fill]) -> Stock {
     result.piles.sum(pile => if pile.note == note { pile.count } else { 0 })
       == mix.sum(fill => if fill.note == note { fill.count } else { 0 })
   }
+
+  // Each note has one pile, and the largest comes first.
+  claim every i in 1..result.piles.size { result.piles[i - 1].note > result.piles[i].note }
 
   var piles = List<Pile>()
   for fill in mix {
@@ -35,6 +38,10 @@ pub fn Stock.value(self) -> Int { @piles.sum(pile => pile.note * pile.count) }
 
 // Pays a customer, or returns false if the rule refuses them.
 pub fn Stock.pay(edit self, rule: Rule, amount: Amount) -> Bool {
+  // It pays whenever the rule does, and with the notes that the rule chooses.
+  claim result == (rule.choice(old @piles, amount) is not none)
+  claim @piles == rule.leaves(old @piles, amount)
+
   // The customer gets exactly what they asked for, or nothing.
   claim if result { worth(@piles) == worth(old @piles) - amount } else { @piles == old @piles }
 
@@ -79,6 +86,7 @@ proof fn totals_fall_by_picks(picks: [Int], before: [Pile], after: [Pile], amoun
     after[i].note == before[i].note and after[i].count == before[i].count - picks[i]
   }
 
+  claim after == without_picks(before, picks, amount)
   claim worth(after) == worth(before) - amount
   claim note_count(after) == note_count(before) - picks.sum()
 

@@ -29,7 +29,7 @@ pub fn after_missed_refill(machine: Machine, mix: [Fill], periods: [Period]) -> 
   var tally = Tally {}
   for i, period in periods {
     var stock = Stock(mix)
-    serve(edit stock, machine.payout, period.withdrawals, (_, _) => {})
+    _ = serve(edit stock, machine.payout, period.withdrawals, (_, _) => {})
     has_next = periods.get(i + 1)?.number == period.number + 1
     next = periods[if has_next { i + 1 } else { i }]
     tally.replay(edit stock, machine, next, days_before: machine.refill_days)
@@ -41,7 +41,7 @@ pub fn after_missed_refill(machine: Machine, mix: [Fill], periods: [Period]) -> 
 type Tally { by_amount: Map<Amount, WeakSpot> = Map() }
 
 fn Tally.replay(edit self, edit stock: Stock, machine: Machine, period: Period, days_before: Int) {
-  serve(edit stock, machine.payout, period.withdrawals, (customer, left) => {
+  _ = serve(edit stock, machine.payout, period.withdrawals, (customer, left) => {
     withdrawal = period.withdrawals[customer]
     @add(withdrawal.amount, Refusal {
       day: days_before + withdrawal.day,
