@@ -1,7 +1,7 @@
 // A slow and obvious replay, written from the README's words. It keeps each cassette's notes apart,
 // tries every combination, and calls none of the program's functions.
 import ./history { Period }
-import ./machine { Fill }
+import ./machine { Fill, Machine, Mix }
 import ./payout { Rule }
 
 // Returns the number of refusals and the idle cash.
@@ -56,4 +56,37 @@ fn shortest(cassettes: [Fill], amount: Int) -> List<Int> {
 
   exact = ways.filter(way => way.sum() == amount)
   exact.min_by(way => (way.size, way.map(note => -note).sorted())) else []
+}
+
+pub fn model_is_valid(machine: Machine, mix: [Fill]) -> Bool {
+  for cassette, fill in mix {
+    if fill.count > 0 and not every_fill(machine, cassette).has(fill) { return false }
+  }
+
+  mix.size == machine.capacities.size
+    and mix.sum(fill => fill.note * fill.count) <= machine.insured_limit
+}
+
+// The fewest refusals of any valid mix, and the least idle cash that goes with them.
+pub fn model_best_score(machine: Machine, periods: [Period]) -> (Int, i128) {
+  var mixes: List<Mix> = [[]]
+  for cassette in 0..machine.capacities.size {
+    mixes = mixes.flat_map(mix => every_fill(machine, cassette).map(fill => mix + [fill]))
+  }
+
+  valid = mixes.filter(mix => model_is_valid(machine, mix))
+  valid.map(mix => model_score(mix, machine.payout, periods)).min()
+    else panic("an empty machine is valid")
+}
+
+// An empty cassette is listed once.
+fn every_fill(machine: Machine, cassette: Size) -> List<Fill> {
+  var fills: List<Fill> = [Fill { note: 1, count: 0 }]
+  for supplied in machine.denominations {
+    for count in 1..=machine.capacities[cassette] {
+      if count % supplied.bundle == 0 { fills.push(Fill { note: supplied.note, count }) }
+    }
+  }
+
+  fills
 }

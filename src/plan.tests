@@ -1,7 +1,7 @@
 import ./machine { Fill }
-import ./model { model_score }
+import ./model { model_best_score, model_is_valid, model_score }
 import ./payout
-import ./samples { Demand, mix_of, periods_of, periods_of_tens, small_machine }
+import ./samples { Demand, MachineSample, mix_of, periods_of, periods_of_tens, small_machine }
 
 test "fifties are left out when they'd stop a machine from paying sixty" {
   var machine = small_machine([30, 30], method: :largest_first)
@@ -55,4 +55,23 @@ test "no valid mix of a small machine does better in the model" (
   }
 
   expect model_score(propose(machine, periods).mix, machine.payout, periods) == scores.min()
+}
+
+test "a current mix is kept just when it's valid and no other does better" (
+  sample: MachineSample,
+  demand: Demand,
+) {
+  machine = sample.machine()
+  periods = periods_of_tens(demand)
+  best = model_best_score(machine, periods)
+  proposed = propose(machine, periods).mix
+  expect model_is_valid(machine, proposed)
+  expect model_score(proposed, machine.payout, periods) == best
+
+  current = machine.current else return
+  if model_is_valid(machine, current) and model_score(current, machine.payout, periods) == best {
+    expect proposed == current
+  } else {
+    expect proposed != current
+  }
 }

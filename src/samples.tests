@@ -44,3 +44,48 @@ pub type Demand = List<Week> where it.size <= 3
 pub fn periods_of_tens(demand: Demand) -> List<Period> {
   periods_of(demand.map(week => week.map(tens => tens * 10)))
 }
+
+type BundleSize = Int where 1 <= it <= 4
+type Few = Int where 0 <= it <= 3
+type Kind = Int where 0 <= it <= 2
+type Capacity = Int where 1 <= it <= 7
+type NoteLimit = Int where 1 <= it <= 6
+type Days = Int where 1 <= it <= 4
+type InsuredTens = Int where 1 <= it <= 80
+
+// What a cassette holds today is cut down to the bundles that fit, so that it's often valid.
+data CassetteSample { capacity: Capacity, kind: Kind, bundles: Few }
+type CassetteSamples = List<CassetteSample> where 1 <= it.size <= 3
+type CurrentSample = unknown | whole_bundles | with_loose_notes(Few)
+
+// For generated tests: a machine that's small enough to try every mix in the model.
+pub type MachineSample {
+  cassettes: CassetteSamples,
+  bundle_sizes: [BundleSize; 3],
+  has_tens: Bool,
+  method: payout.Method,
+  max_notes: NoteLimit,
+  refill_days: Days,
+  insured_tens: InsuredTens,
+  current: CurrentSample,
+}
+
+pub fn MachineSample.machine(self) -> Machine {
+  kinds = List.filled_by(3, i => Denomination { note: [20, 50, 10][i], bundle: @bundle_sizes[i] })
+  var current = @cassettes.map(cassette => {
+    Denomination { note, bundle } = kinds[cassette.kind]
+    Fill { note, count: min(cassette.bundles, cassette.capacity / bundle) * bundle }
+  })
+
+  if @current is :with_loose_notes(loose) { current[0].count += loose }
+
+  Machine {
+    name: "Kiosk",
+    capacities: @cassettes.map(cassette => cash.PositiveCount(cassette.capacity)),
+    denominations: kinds.filter(supplied => @has_tens or supplied.note != 10),
+    payout: payout.Rule { method: @method, max_notes: @max_notes },
+    refill_days: @refill_days,
+    insured_limit: @insured_tens * 10,
+    current: if @current is :unknown { none } else { current },
+  }
+}
