@@ -65,6 +65,10 @@ pub fn Fill.value(self) -> Int { @note * @count }
 
 pub fn total_value(mix: [Fill]) -> Int { mix.sum(fill => fill.value()) }
 
+pub spec fn notes_of(mix: [Fill], note: Int) -> Int {
+  mix.sum(fill => if fill.note == note { fill.count } else { 0 })
+}
+
 pub spec fn Machine.is_whole_bundles(self, fill: Fill) -> Bool {
   fill.count == 0 or any supplied in @denominations {
     supplied.note == fill.note and fill.count % supplied.bundle == 0

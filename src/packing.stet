@@ -1,15 +1,23 @@
 // Packs bundles into cassettes. A replay depends only on how many of each note there are, so the
 // search chooses an order, and this module finds a cassette for each bundle.
 import ./cash { PositiveCount }
-import ./machine { Fill, Machine, Mix, total_value }
+import ./machine { Fill, Machine, Mix, notes_of, total_value }
 
 // The number of bundles of each of a machine's denominations.
 pub type Order = List<Size>
+
+// Whether these cassettes hold just the bundles that were ordered, of every denomination.
+spec fn has_order(machine: Machine, fills: [Fill], order: [Size]) -> Bool {
+  order.size == machine.denominations.size and every kind, supplied in machine.denominations {
+    notes_of(fills, supplied.note) == order[kind] * supplied.bundle
+  }
+}
 
 // Returns none if the order is over the insured limit, or no arrangement holds it.
 pub fn pack(machine: Machine, order: Order) -> Mix? {
   require order.size == machine.denominations.size
   claim if result is some(packed) { machine.allows(packed) }
+  claim if result is some(packed) { has_order(machine, packed, order) }
 
   var left = copy order
   var mix =
@@ -22,14 +30,17 @@ pub fn fits(machine: Machine, order: Order) -> Bool { pack(machine, order) is no
 
 // Tries each note in this cassette, with as many bundles as fit, and the rest in the later ones.
 fn fill_from(machine: Machine, cassette: Size, edit left: [Size], edit mix: [Fill]) -> Bool {
-  proved require machine.holds(mix)
-  claim machine.holds(mix)
+  proved require machine.holds(mix), cassette <= mix.size, left.size == machine.denominations.size
+  claim machine.holds(mix), mix[..cassette] == (old mix)[..cassette]
+  claim if result { has_order(machine, mix[cassette..], old left) } else { left == old left }
 
   if cassette == mix.size { return left.all(bundles => bundles == 0) }
   if needs_more_than(machine, machine.capacities[cassette..], left) { return false }
 
   first = first_choice(machine, cassette)
   for turn in 0..left.size {
+    invariant left == old left, mix[..cassette] == (old mix)[..cassette]
+
     kind = (first + turn) % left.size
     supplied = machine.denominations[kind]
     bundles = min(left[kind], machine.capacities[cassette] / supplied.bundle)

@@ -19,16 +19,21 @@ test "cassettes keep the notes that they hold now" {
 
 type Capacity = Int where 1 <= it <= 45
 type Bundles = Int where 0 <= it <= 5
+type Kind = Int where 0 <= it <= 3
 type BundleSize = Int where 5 <= it <= 20
 
 test "an order is packed in full whenever some arrangement holds it" (
   capacities: [Capacity; 3],
   sizes: [BundleSize; 3],
   bundles: [Bundles; 3],
+  held_now: [Kind; 3]?,
 ) {
   var machine = small_machine(capacities.map(capacity => Int(capacity)), insured_limit: 2000)
   machine.denominations =
     List.filled_by(3, i => Denomination { note: [10, 20, 50][i], bundle: sizes[i] })
+
+  // What a cassette holds now changes the order of the search. Hundreds aren't supplied.
+  machine.current = held_now.map(kinds => mix_of(kinds.map(kind => ([10, 20, 50, 100][kind], 1))))
   counts = List.filled_by(3, kind => bundles[kind] * sizes[kind])
 
   var has_room = false
