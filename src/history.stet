@@ -1,4 +1,6 @@
 // Past withdrawals: reading them, and splitting a machine's into the periods between refills.
+part history_spec, history_lemmas
+
 import csv
 import time
 import ./cash { Amount }
@@ -58,18 +60,77 @@ pub fn History.new(
 ) -> History {
   require not requests.is_empty()
 
-  in_order = requests.sorted_by(request => request.at)
+  // Every request is kept once, with its date and its amount, in order of time.
+  claim timeline(result.periods, refill_days)
+    == in_time_order(requests).map(request => request.since(refilled_on else result.first))
+
+  // No period is empty or runs past the next refill, and none is cut in two.
+  claim every period in result.periods {
+    period.withdrawals.size > 0
+      and every withdrawal in period.withdrawals { 1 <= withdrawal.day <= refill_days }
+  }
+
+  claim every i in 1..result.periods.size {
+    result.periods[i - 1].number < result.periods[i].number
+  }
+
+  // The history runs from the earliest request to the latest.
+  claim result.first == time.date(in_time_order(requests)[0].at)
+  claim result.last == time.date(in_time_order(requests)[requests.size - 1].at)
+
+  in_order = in_time_order(requests)
   first = time.date(in_order[0].at)
+  refill = refilled_on else first
   var periods = List<Period>()
-  for request in in_order {
-    days = time.days_between(refilled_on else first, time.date(request.at))
-    number = days.floor_div(refill_days)
-    if periods.last()?.number != number { periods.push(Period { number, withdrawals: [] }) }
+  for at, request in in_order {
+    invariant timeline(periods, refill_days) == in_order[..at].map(done => done.since(refill))
+    invariant every i in 1..periods.size { periods[i - 1].number < periods[i].number }
+    invariant if periods.size > 0 {
+      at > 0
+        and periods[periods.size - 1].number * refill_days <= in_order[at - 1].since(refill).days
+    }
+
+    prove if at > 0 {
+      in_order[at - 1].since(refill).days <= request.since(refill).days
+    } by {
+      dates_follow_times(in_order[at - 1].at, request.at)
+    }
+
+    days = time.days_between(refill, time.date(request.at))
     withdrawal = Withdrawal { day: days.floor_mod(refill_days) + 1, amount: request.amount }
-    periods[periods.size - 1].withdrawals.push(withdrawal)
+    prove if periods.last() is some(latest) { latest.number <= days.floor_div(refill_days) }
+    add_withdrawal(edit periods, days.floor_div(refill_days), withdrawal)
   }
 
   History { first, last: time.date(in_order[in_order.size - 1].at), periods }
+}
+
+// Adds it to the last period if that has this number, and otherwise to a new one.
+fn add_withdrawal(edit periods: List<Period>, number: Int, withdrawal: Withdrawal) {
+  claim every refill_days: Int {
+    timeline(periods, refill_days)
+      == timeline(old periods, refill_days) + [withdrawal.dated(number, refill_days)]
+  }
+
+  if periods.last()?.number != number { periods.push(Period { number, withdrawals: [] }) }
+  spec before = periods
+  periods[periods.size - 1].withdrawals.push(withdrawal)
+  prove every refill_days: Int {
+    timeline(periods, refill_days)
+      == timeline(before, refill_days) + [withdrawal.dated(number, refill_days)]
+  } by {
+    timeline_grows(before, periods, withdrawal, refill_days)
+  }
+}
+
+fn in_time_order(requests: [Request]) -> List<Request> {
+  claim is_permutation(result, requests)
+  claim every i in 1..result.size { result[i - 1].at <= result[i].at }
+
+  // Requests with the same time stay in the file's order.
+  claim keeps_ties(result, requests, (a, b) => a.at < b.at)
+
+  requests.sorted_by(request => request.at)
 }
 
 pub fn History.withdrawal_count(self) -> Int { @periods.sum(period => period.withdrawals.size) }

@@ -1,3 +1,6 @@
+import ./model { model_periods }
+import ./samples { Day, Visits, csv_header, date_after }
+
 // Each withdrawal of machine A, as its period's number, its day and its amount.
 fn weekly(text: Str, refilled_on: Str = "") -> List<(Int, Int, Int)> {
   by_machine = parse_requests(text)
@@ -48,4 +51,37 @@ test "a date that doesn't exist is a mistake in the file" {
     line: 2,
     ..,
   }
+}
+
+type Interval = Int where 1 <= it <= 8
+
+test "a file's rows end up in the periods that the calendar puts them in" (
+  visits: Visits,
+  elsewhere: Visits,
+  refill_days: Interval,
+  refill_day: Day?,
+) {
+  // These dates run over a leap day, and over the moment that times are counted from.
+  start = each("2028-02-24", "1969-12-27")
+  var text = "{csv_header}"
+  for i, visit in visits {
+    text.add(visit.csv_row("A", start))
+    if elsewhere.get(i) is some(other) { text.add(other.csv_row("B", start)) }
+  }
+
+  by_machine = parse_requests(text)
+  requests = by_machine.get("A") else panic("the file has machine A")
+  days = visits.map(visit => visit.day).sorted()
+  past = History(requests, refill_days, refill_day.map(day => date_after(start, day)))
+  expect past == History {
+    first: date_after(start, days[0]),
+    last: date_after(start, days[days.size - 1]),
+    periods: model_periods(visits, refill_days, refill_day else days[0]),
+  }
+
+  expect past.withdrawal_count() == visits.size
+
+  refills = List.filled_by(24, i => (refill_day else days[0]) + (i - 12) * refill_days)
+  expect past.covers_a_period(refill_days)
+    == refills.any(day => days[0] <= day and day + refill_days - 1 <= days[days.size - 1])
 }

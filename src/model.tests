@@ -1,8 +1,9 @@
 // A slow and obvious replay, written from the README's words. It keeps each cassette's notes apart,
 // tries every combination, and calls none of the program's functions.
-import ./history { Period }
+import ./history { Period, Withdrawal }
 import ./machine { Fill, Machine, Mix }
 import ./payout { Rule }
+import ./samples { Visit }
 
 // Returns the number of refusals and the idle cash.
 pub fn model_score(mix: [Fill], rule: Rule, periods: [Period]) -> (Int, i128) {
@@ -89,4 +90,24 @@ fn every_fill(machine: Machine, cassette: Size) -> List<Fill> {
   }
 
   fills
+}
+
+// Goes through the calendar, and picks out the visits at each time of each day. Period 0 begins on
+// `refill_day`.
+pub fn model_periods(visits: [Visit], refill_days: Int, refill_day: Int) -> List<Period> {
+  var periods = List<Period>()
+  for number in -12..12 {
+    var withdrawals = List<Withdrawal>()
+    for day in 1..=refill_days {
+      today = visits.filter(visit => visit.day == refill_day + number * refill_days + day - 1)
+      for slot in 0..3 {
+        now = today.filter(visit => (visit.slot else 0) == slot)
+        withdrawals.append(now.map(visit => Withdrawal { day, amount: visit.tens * 10 }))
+      }
+    }
+
+    if not withdrawals.is_empty() { periods.push(Period { number, withdrawals }) }
+  }
+
+  periods
 }

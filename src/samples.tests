@@ -1,4 +1,5 @@
 // Helpers that several modules' tests share.
+import time
 import ./cash
 import ./history { Period, Withdrawal }
 import ./machine { Denomination, Fill, Machine, Mix }
@@ -88,4 +89,25 @@ pub fn MachineSample.machine(self) -> Machine {
     insured_limit: @insured_tens * 10,
     current: if @current is :unknown { none } else { current },
   }
+}
+
+// A number of days after some fixed date.
+pub type Day = Int where 0 <= it <= 11
+type TimeSlot = Int where 0 <= it <= 2
+
+// For generated tests: one row of a withdrawals file. There are few days and times, so that rows
+// often share them.
+pub data Visit { day: Day, slot: TimeSlot?, tens: Tens }
+
+pub type Visits = List<Visit> where 1 <= it.size <= 20
+
+pub fn date_after(start: Str, days: Int) -> time.Date {
+  time.Date.parse(start)?.plus_days(days) else panic("the test's dates exist")
+}
+
+pub const csv_header = "machine,date,time,amount\n"
+
+pub fn Visit.csv_row(self, name: Str, start: Str) -> Text {
+  clock = if @slot is some(slot) { ["00:00", "12:30", "23:59:59"][slot] } else { "" }
+  "{name},{date_after(start, @day)},{clock},{@tens * 10}\n"
 }
