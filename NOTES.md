@@ -28,6 +28,8 @@
 - A valid current mix is kept unless another is strictly better. One that isn't valid is shown with
   the reason, and is replaced even by a mix that refuses more.
 - A cassette may be left empty. Packing tries each cassette's current note first.
+- Failing amounts are listed by the day of their first refusal, then by how many customers came
+  before it in its period, and then smallest first. If two periods tie, the earlier gives the cash.
 - For a missed refill, each load also serves the next period's customers, or its own again if the
   history has no next period. That table leaves out the amounts that already fail on schedule.
 - Withdrawals at a machine that isn't listed are skipped, with a message. A listed machine with no

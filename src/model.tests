@@ -11,27 +11,29 @@ pub fn model_score(mix: [Fill], rule: Rule, periods: [Period]) -> (Int, i128) {
   for period in periods {
     var cassettes = copy mix
     for withdrawal in period.withdrawals {
-      notes = match rule.method {
-        :largest_first => one_by_one(cassettes, withdrawal.amount)
-        :fewest_notes => shortest(cassettes, withdrawal.amount)
-      }
-
-      if notes.sum() != withdrawal.amount or notes.size > rule.max_notes {
-        refused += 1
-        continue
-      }
-
-      for note in notes {
-        at = cassettes.find_where(fill => fill.note == note and fill.count > 0)
-          else panic("the note came from a cassette")
-        cassettes[at].count -= 1
-      }
+      if not pay(edit cassettes, rule, withdrawal.amount) { refused += 1 }
     }
 
     idle += cassettes.sum(fill => fill.note * fill.count)
   }
 
   (refused, idle)
+}
+
+fn pay(edit cassettes: [Fill], rule: Rule, amount: Int) -> Bool {
+  notes = match rule.method {
+    :largest_first => one_by_one(cassettes, amount)
+    :fewest_notes => shortest(cassettes, amount)
+  }
+
+  if notes.sum() != amount or notes.size > rule.max_notes { return false }
+  for note in notes {
+    at = cassettes.find_where(fill => fill.note == note and fill.count > 0)
+      else panic("the note came from a cassette")
+    cassettes[at].count -= 1
+  }
+
+  true
 }
 
 // Goes through every note in the machine, from the largest, and takes each one that still fits.
@@ -110,4 +112,49 @@ pub fn model_periods(visits: [Visit], refill_days: Int, refill_day: Int) -> List
   }
 
   periods
+}
+
+data Failure { amount: Int, period: Int, day: Int, customer: Int, cash: Int }
+
+// The rows of a table of failing amounts: the amount, its first day, the cash inside then, and the
+// times that it's refused.
+pub fn model_failing_amounts(
+  machine: Machine,
+  mix: [Fill],
+  periods: [Period],
+  misses_refill: Bool,
+) -> List<List<Int>> {
+  var failures = List<Failure>()
+  for period in periods {
+    var cassettes = copy mix, counted = period.number, days_before = 0
+    if misses_refill {
+      for withdrawal in period.withdrawals {
+        _ = pay(edit cassettes, machine.payout, withdrawal.amount)
+      }
+
+      if periods.any(other => other.number == period.number + 1) { counted += 1 }
+      days_before = machine.refill_days
+    }
+
+    queue = periods.filter(other => other.number == counted).flat_map(other => other.withdrawals)
+    for customer, withdrawal in queue {
+      if pay(edit cassettes, machine.payout, withdrawal.amount) { continue }
+      failures.push(Failure {
+        amount: withdrawal.amount,
+        period: period.number,
+        day: days_before + withdrawal.day,
+        customer,
+        cash: cassettes.sum(fill => fill.note * fill.count),
+      })
+    }
+  }
+
+  var rows = List<List<Int>>()
+  for first in failures.sorted_by(one => (one.day, one.customer, one.amount, one.period)) {
+    if rows.any(row => row[0] == first.amount) { continue }
+    times = failures.count(other => other.amount == first.amount)
+    rows.push([first.amount, first.day, first.cash, times])
+  }
+
+  rows
 }

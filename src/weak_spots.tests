@@ -1,6 +1,8 @@
-import ./model { model_score }
+import ./model { model_failing_amounts, model_periods, model_score }
 import ./payout
-import ./samples { Demand, mix_of, periods_of, periods_of_tens, small_machine }
+import ./samples {
+  Day, Demand, MachineSample, Visit, Visits, mix_of, periods_of, periods_of_tens, small_machine,
+}
 
 fn described(spots: [WeakSpot]) -> List<Text> {
   spots.map(
@@ -23,6 +25,57 @@ test "after a missed refill, the next period's customers get what's left" {
 test "a history of one period is repeated" {
   expect described(after_missed_refill(small_machine([9]), mix_of([(20, 5)]), periods_of([[60]])))
     == ["60 x1, day 8 with 40"]
+}
+
+test "a period before a gap in the records is repeated, and isn't joined to the one after it" {
+  var periods = periods_of([[60], [20], [80]])
+  periods.remove(1)
+  expect described(after_missed_refill(small_machine([9]), mix_of([(20, 5)]), periods))
+    == ["60 x1, day 8 with 40", "80 x1, day 8 with 20"]
+}
+
+test "the earlier day comes first, then the earlier customer, and then the smaller amount" {
+  visits = [(0, 2), (0, 9), (0, 7), (2, 4), (2, 5), (2, 7), (5, 3)].map(((day, tens)) => Visit {
+    day,
+    slot: none,
+    tens,
+  })
+
+  periods = model_periods(visits, refill_days: 2, refill_day: 0)
+
+  // Seventy fails at the same point of two periods, and the cash shown is that of the first.
+  expect described(on_schedule(small_machine([9]), mix_of([(20, 5)]), periods)) == [
+    "50 x1, day 1 with 60",
+    "90 x1, day 1 with 80",
+    "70 x2, day 1 with 80",
+    "30 x1, day 2 with 100",
+  ]
+}
+
+fn rows_of(spots: [WeakSpot]) -> List<List<Int>> {
+  var rows = List<List<Int>>()
+  for spot in spots {
+    rows.push([spot.amount, spot.soonest.day, spot.soonest.cash_left, spot.times])
+  }
+
+  rows
+}
+
+type Count = Int where 0 <= it <= 9
+
+test "both tables agree with the model, with busy days and gaps in the records" (
+  sample: MachineSample,
+  counts: [Count; 3],
+  visits: Visits,
+  refill_day: Day,
+) {
+  machine = sample.machine()
+  mix = mix_of([(20, counts[0]), (50, counts[1]), (10, counts[2])])
+  periods = model_periods(visits, machine.refill_days, refill_day)
+  expect rows_of(on_schedule(machine, mix, periods))
+    == model_failing_amounts(machine, mix, periods, misses_refill: false)
+  expect rows_of(after_missed_refill(machine, mix, periods))
+    == model_failing_amounts(machine, mix, periods, misses_refill: true)
 }
 
 test "every refusal is counted once" (method: payout.Method, demand: Demand) {
