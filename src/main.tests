@@ -1,8 +1,12 @@
 // These tests run the real main on a simulated machine.
+import json
 import server/scenarios {
   CommandResult, check_all_or_nothing, check_concurrent, read_file, run_command, start_command,
   write_file,
 }
+import ./model { model_best_score, model_is_valid, model_periods, model_score }
+import ./model_output { model_comparison, model_slip, model_tables, plain_lines }
+import ./samples { Day, MachineSample, Visits, csv_header, date_after }
 
 const machines = `
   [{"name": "Kiosk", "capacities": [10, 10], "refill_days": 2, "insured_limit": 500,
@@ -203,5 +207,55 @@ test "each machine in the README's example is planned from its own withdrawals" 
       "PACKING SLIP: Station",
       "Total 220 5,400",
     ]
+  })
+}
+
+data Site { sample: MachineSample, refill_day: Day?, visits: Visits }
+type Sites = List<Site> where 1 <= it.size <= 2
+type FewRows = Int where 1 <= it <= 4
+
+const first_date = "2028-02-24"
+
+// The model doesn't write these lines, which have tests of their own.
+const unmodeled = ["Warning:", "Tried ", "The current mix isn't valid:"]
+
+test "each machine's report and slip show the same best mix, with the model's figures" (
+  sites: Sites,
+  max_rows: FewRows,
+) with scenarios {
+  var fleet = List<Machine>(), rows = "{csv_header}"
+  var reports = List<Text>(), slips = List<Text>()
+  for i, site in sites {
+    refilled_on = site.refill_day.map(day => date_after(first_date, day))
+    machine = Machine { ..site.sample.machine(), name: "Site {i}", refilled_on }
+    fleet.push(machine)
+    for visit in site.visits { rows.add(visit.csv_row(machine.name, first_date)) }
+
+    days = site.visits.map(visit => visit.day).sorted()
+    periods = model_periods(site.visits, machine.refill_days, site.refill_day else days[0])
+
+    // Several mixes may be equally good, so the program chooses one and the model judges it.
+    mix = plan.propose(machine, periods).mix
+    expect model_is_valid(machine, mix)
+    expect model_score(mix, machine.payout, periods) == model_best_score(machine, periods)
+
+    span = "{date_after(first_date, days[0])} to {date_after(first_date, days[days.size - 1])}"
+    interval = machine.refill_days.with_noun("day")
+    reports.push("== Site {i} ==")
+    reports.push("{days.size.with_noun("withdrawal")} from {span}, {interval} between refills")
+    reports.append(model_comparison(machine, mix, periods))
+    if machine.current == mix { reports.push("Keep the current mix.") }
+    reports.append(model_tables(machine, mix, periods, max_rows))
+    slips.append(model_slip(machine, mix))
+  }
+
+  with_tool(() => {
+    write_file("m.json", json.encode(fleet))
+    write_file("w.csv", rows)
+    ran = run_command("m.json w.csv --amounts {max_rows}")
+    expect ran.exit_code == 0 and ran.stderr == ""
+    expect plain_lines(ran.stdout)
+        .filter(line => not unmodeled.any(start => line.starts_with(start)))
+      == reports + slips
   })
 }

@@ -1,3 +1,5 @@
+import ./machine { Denomination }
+import ./model_output { model_slip, plain_lines }
 import ./samples { mix_of, small_machine }
 
 test "a slip lists every cassette, including an empty one" {
@@ -14,4 +16,20 @@ test "a slip lists every cassette, including an empty one" {
     Packed by: ______________  Checked by: ______________  Date: __________
 
     """
+}
+
+type BundleSize = Int where 1 <= it <= 1200
+type Kind = Int where 0 <= it <= 2
+type Bundles = Int where 0 <= it <= 800
+type Cassettes = List<(Kind, Bundles)> where 1 <= it.size <= 12
+
+test "a slip's rows and totals are those of its mix, whatever each note's bundle is" (
+  sizes: [BundleSize; 3],
+  cassettes: Cassettes,
+) {
+  notes = [50, 2000, 5]
+  var machine = small_machine(List.filled(cassettes.size, 1_000_000), 1_000_000_000_000)
+  machine.denominations = List.filled_by(3, i => Denomination { note: notes[i], bundle: sizes[i] })
+  mix = mix_of(cassettes.map(((kind, bundles)) => (notes[kind], bundles * sizes[kind])))
+  expect plain_lines(write(machine, mix)) == model_slip(machine, mix)
 }
