@@ -71,6 +71,21 @@ fn check_slips_file(options: Options) {
 }
 
 fn run(options: Options) {
+  // A report shows what was proposed for its own machine and history.
+  claim before report.describe(machine, past, shown, _) {
+    last plan.propose(planned, periods) returned proposal
+      and planned == machine
+      and periods == past.periods
+      and proposal == shown
+  }
+
+  // A slip is for the machine and the mix in the report just before it.
+  claim before slip.write(machine, mix) {
+    last report.describe(described, _, shown, _) returned _
+      and described == machine
+      and shown.mix == mix
+  }
+
   fleet = read_machines(options.machines)
   histories = read_histories(options.withdrawals, fleet)
   check_slips_file(options)
