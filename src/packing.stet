@@ -1,7 +1,9 @@
 // Packs bundles into cassettes. A replay depends only on how many of each note there are, so the
 // search chooses an order, and this module finds a cassette for each bundle.
+part packing_lemmas
+
 import ./cash { PositiveCount }
-import ./machine { Fill, Machine, Mix, notes_of, total_value }
+import ./machine { Denomination, Fill, Machine, Mix, notes_of, total_value }
 
 // The number of bundles of each of a machine's denominations.
 pub type Order = List<Size>
@@ -19,10 +21,22 @@ pub fn pack(machine: Machine, order: Order) -> Mix? {
   claim if result is some(packed) { machine.allows(packed) }
   claim if result is some(packed) { has_order(machine, packed, order) }
 
+  // An order is only turned down if no valid mix holds it.
+  claim every other: Mix {
+    if machine.allows(other) and has_order(machine, other, order) { result is not none }
+  }
+
   var left = copy order
   var mix =
     List.filled(machine.capacities.size, Fill { note: machine.denominations[0].note, count: 0 })
   if not fill_from(machine, 0, edit left, edit mix) { return none }
+  prove every other: Mix {
+    if machine.allows(other) and has_order(machine, other, order) { machine.allows(mix) }
+  } by {
+    value_goes_by_notes(machine, other)
+    value_goes_by_notes(machine, mix)
+  }
+
   if total_value(mix) <= machine.insured_limit { mix } else { none }
 }
 
@@ -33,6 +47,9 @@ fn fill_from(machine: Machine, cassette: Size, edit left: [Size], edit mix: [Fil
   proved require machine.holds(mix), cassette <= mix.size, left.size == machine.denominations.size
   claim machine.holds(mix), mix[..cassette] == (old mix)[..cassette]
   claim if result { has_order(machine, mix[cassette..], old left) } else { left == old left }
+  claim every other: Mix {
+    if has_room(machine, machine.capacities[cassette..], other, old left) { result }
+  }
 
   if cassette == mix.size { return left.all(bundles => bundles == 0) }
   if needs_more_than(machine, machine.capacities[cassette..], left) { return false }
@@ -40,6 +57,11 @@ fn fill_from(machine: Machine, cassette: Size, edit left: [Size], edit mix: [Fil
   first = first_choice(machine, cassette)
   for turn in 0..left.size {
     invariant left == old left, mix[..cassette] == (old mix)[..cassette]
+    invariant every other: Mix {
+      if has_room(machine, machine.capacities[cassette..], other, left) {
+        turn <= winning_turn(machine, other[0], left, first)
+      }
+    }
 
     kind = (first + turn) % left.size
     supplied = machine.denominations[kind]
@@ -49,6 +71,15 @@ fn fill_from(machine: Machine, cassette: Size, edit left: [Size], edit mix: [Fil
     if bundles == 0 and turn > 0 { continue }
     mix[cassette] = Fill { note: supplied.note, count: bundles * supplied.bundle }
     left[kind] -= bundles
+    prove every other: Mix {
+      if has_room(machine, machine.capacities[cassette..], other, old left)
+          and turn == winning_turn(machine, other[0], old left, first) {
+        has_room(machine, machine.capacities[cassette + 1..], other[1..], left)
+      }
+    } by {
+      rest_has_room(machine, machine.capacities[cassette..], other, old left, left, kind)
+    }
+
     if fill_from(machine, cassette + 1, edit left, edit mix) { return true }
     left[kind] += bundles
   }
@@ -64,9 +95,27 @@ fn first_choice(machine: Machine, cassette: Size) -> Size {
 
 // Whether these cassettes would be too few even if they were all as large as the largest.
 fn needs_more_than(machine: Machine, capacities: [PositiveCount], left: [Size]) -> Bool {
+  claim every other: Mix {
+    if has_room(machine, capacities, other, left) { not result }
+  }
+
   largest = capacities.max() else panic("there's a cassette left")
   var needed = 0
   for kind, bundles in left {
+    invariant every other: Mix {
+      if has_room(machine, capacities, other, left) {
+        needed <= cassettes_with(other, machine.denominations[..kind])
+      }
+    }
+
+    prove every other: Mix {
+      if has_room(machine, capacities, other, left) {
+        is_enough(other, machine.denominations, kind, bundles, largest)
+      }
+    } by {
+      kind_has_its_cassettes(machine, capacities, other, left, kind, largest)
+    }
+
     if bundles == 0 { continue }
     per_cassette = largest / machine.denominations[kind].bundle
     if per_cassette == 0 { return true }
