@@ -1,7 +1,7 @@
 import random
 import ./machine { Denomination }
 import ./payout
-import ./samples { Demand, periods_of, periods_of_tens, small_machine }
+import ./samples { Demand, MachineSample, periods_of, periods_of_tens, small_machine }
 
 fn score_of(machine: Machine, periods: [Period], order: Order) -> Score {
   mix = pack(machine, order) else panic("the order fits")
@@ -32,14 +32,7 @@ test "the local search finds the best score on these busy machines" {
 type Capacity = Int where 1 <= it <= 90
 type Limit = Int where 1 <= it <= 5000
 
-test "one bundle more or fewer never improves on the local search" (
-  capacities: [Capacity; 3],
-  limit: Limit,
-  method: payout.Method,
-  demand: Demand,
-) {
-  machine = small_machine(capacities.map(capacity => Int(capacity)), limit, method)
-  periods = periods_of_tens(demand)
+fn expect_local_best(machine: Machine, periods: [Period]) {
   best = best_order(machine, periods, budget: 0).order
   for kind, bundles in best {
     for changed in [max(bundles - 1, 0), bundles + 1] {
@@ -50,6 +43,23 @@ test "one bundle more or fewer never improves on the local search" (
       }
     }
   }
+}
+
+test "one bundle more or fewer never improves on the local search" (
+  capacities: [Capacity; 3],
+  limit: Limit,
+  method: payout.Method,
+  demand: Demand,
+) {
+  machine = small_machine(capacities.map(capacity => Int(capacity)), limit, method)
+  expect_local_best(machine, periods_of_tens(demand))
+}
+
+test "nor does it with uneven bundles, a current mix or a low limit on notes" (
+  sample: MachineSample,
+  demand: Demand,
+) {
+  expect_local_best(sample.machine(), periods_of_tens(demand))
 }
 
 test "every order is listed, unless there are too many" {
