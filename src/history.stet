@@ -92,8 +92,6 @@ pub fn History.new(
 
     prove if at > 0 {
       in_order[at - 1].since(refill).days <= request.since(refill).days
-    } by {
-      dates_follow_times(in_order[at - 1].at, request.at)
     }
 
     days = time.days_between(refill, time.date(request.at))

@@ -80,6 +80,7 @@ pub fn serve(
 
   var refused = 0
   for customer, withdrawal in withdrawals {
+    // The count and the notes are those of a replay that stops before this customer.
     invariant refused == refusals(old stock.piles, rule, withdrawals[..customer]).size
     invariant stock.piles == left_after(old stock.piles, rule, withdrawals[..customer])
 
