@@ -26,6 +26,12 @@ test "a machine that isn't insured for one bundle stays empty" {
     == mix_of([(10, 0)])
 }
 
+test "one busy week sets the mix, wherever in a year it falls" {
+  var weeks = List.filled(52, List.filled(1, 20))
+  weeks[each(0..52)] = [200, 200]
+  expect propose(small_machine([30]), periods_of(weeks)).mix == mix_of([(20, 20)])
+}
+
 type Capacity = Int where 5 <= it <= 35
 type Limit = Int where 50 <= it <= 2000
 
