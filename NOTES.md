@@ -14,6 +14,9 @@
 3. Every cassette is packed with whole bundles, and no more than it can hold.
 4. A machine is never loaded with more cash than it's insured for.
 5. The proposed mix never refuses more of the past withdrawals than a valid current mix does.
+6. A payout keeps to the machine's limit on notes, and nobody is refused whom its rule can pay.
+7. Each past withdrawal at a listed machine is replayed once, in order, in its own refill period.
+8. A packing slip shows the same mix as the machine's report.
 
 ## Other rules
 - A refill swaps in freshly packed cassettes, before that day's first customer.

@@ -70,19 +70,37 @@ as it did for 3 of 200 generated machines. On four cores, a year at a busy four-
 (100,000 withdrawals) takes a few seconds, and a million withdrawals at one machine take a minute.
 
 ## What's proved, and what's tested
-Proved for every input:
-- A payout adds up to exactly the amount asked for, within the limit on notes, and takes only notes
-  that are still in the machine. A refusal takes none. A newly loaded machine has just the notes
-  of its mix.
-- Under `fewest_notes`, nobody is refused whom the notes at hand could pay within that limit.
-- A proposed mix is whole bundles of the listed notes, within each cassette's capacity and the
-  insured limit, and a slip is only written for such a mix.
-- In the replay, the proposed mix never refuses more withdrawals than a valid current mix does.
+Proved for every input, in any run that finishes without a panic:
+- **Payouts.** A payout adds up to exactly the amount asked for, within the limit on notes, and
+  takes only notes that are still in the machine. A refusal takes none. A newly loaded machine has
+  just the notes of its mix.
+- **Who is paid.** Each method pays just when its [plain definition](src/payout_spec.stet) does, and
+  with the same notes. Under `fewest_notes`, nobody is refused whom the notes at hand could pay
+  within the limit, and no payout could have fewer notes.
+- **Periods.** Splitting a machine's withdrawals at its refills keeps each one once, with its
+  amount, on the right day of the right period. They're in order of time, and a tie keeps the order
+  in which they were read.
+- **Scores.** A mix's refusals and idle money are those of serving every customer in turn, from a
+  fresh load in each period. The cash falls by what was asked for, less what was refused.
+- **The current mix.** The proposed mix never refuses more withdrawals than a valid current mix
+  does. It only differs from one if it refuses fewer, or as many with less idle money.
+- **Packing.** A proposed mix is whole bundles of the listed notes, within each cassette's capacity
+  and the insured limit. Packing gives just the bundles that the search asks for, and turns them
+  down only if no valid mix holds them.
+- **Slips.** A slip is only made from a valid mix, and from the same machine and mix as its report.
+  The proof stops at what the two are given, and doesn't cover their text.
 
-Only tested:
-- That the replay follows `largest_first`, reloads at each refill, and counts refusals and idle money
-  correctly. It's compared with a slow model.
-- That the search finds the best mix. It's compared with trying every mix on small machines.
-- Reading the files, splitting the history at refills, the tables of failing amounts, and the text
-  of reports and slips.
-- That saved slips are never half written, and that the program finishes without a panic.
+Only tested, against a [slow model](src/model.tests) on small generated inputs:
+- That each row of the withdrawals file reaches its own machine, with its date, time and amount, and
+  is split by that machine's refills.
+- That the search finds the best mix when it tries every possibility. The local search is tested to
+  end where one bundle more or fewer doesn't help, and to find the best mix in some fixed cases.
+- The tables of failing amounts, on schedule and after a missed refill.
+- That every machine gets a report and a slip, with the right rows, totals and figures.
+
+Only tested, on fixed cases:
+- The layout of reports and slips, the count of mixes tried, the warnings and the error messages.
+- That saved slips are never half written, and never replace an input.
+
+The ranges of the numbers in the files are checked as they're read. That the program finishes, and
+doesn't panic, is only tested.
