@@ -45,6 +45,11 @@ test "an amount that notes could never pay is a mistake in the file" {
   ) fails BadAmount { line: 3 }
 }
 
+test "a dot that may mark thousands is a mistake in the file" {
+  amount = each("1.000", "20.000", "500.000")
+  expect parse_requests("machine,date,amount\nA,2026-03-02,{amount}\n") fails BadAmount { line: 2 }
+}
+
 test "a date that doesn't exist is a mistake in the file" {
   expect parse_requests("machine,date,amount\nA,2026-02-30,10\n") fails csv.RecordError {
     column: "date",
