@@ -90,3 +90,24 @@ test "a file's rows end up in the periods that the calendar puts them in" (
   expect past.covers_a_period(refill_days)
     == refills.any(day => days[0] <= day and day + refill_days - 1 <= days[days.size - 1])
 }
+
+type Groups = List<Group> where 1 <= it.size <= 3
+type Group = Int where 0 <= it <= 999
+
+test "however an export writes an amount, it's read as that amount or turned down" (
+  groups: Groups,
+) {
+  var amount = 0
+  for group in groups { amount = amount * 1000 + group }
+
+  thousands = each("", ",", ".", " ", "'")
+  cents = each("", ".0", ".00", ".000", ".0000", ",00")
+  written = amount.with_commas().replace(",", thousands) + cents
+  by_machine = parse_requests("machine,date,amount\nA,2026-03-02,\"{written}\"\n") catch _ {
+    // Plain digits always have to be read.
+    expect amount == 0 or thousands != "" or cents == ".000" or cents == ",00"
+    return
+  }
+
+  expect by_machine.get("A")?.map(request => Int(request.amount)) == [amount]
+}
