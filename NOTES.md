@@ -37,6 +37,7 @@
   history has no next period. That table leaves out the amounts that already fail on schedule.
 - Withdrawals at a machine that isn't listed are skipped, with a message. A listed machine with no
   withdrawals is an error, and so is an amount that's zero, negative or not whole (60.00 is whole).
+- An amount with just three digits after a dot, like 1.000, is an error, since it may be a thousand.
 - `--slips` replaces its file, but refuses to replace one of the inputs.
 - The spec's "few cassettes" is taken as at most 12. So that sums can't overflow, amounts go up to
   10^12, a note's value to 10^9, and counts of notes or days to 10^6.

@@ -6,10 +6,7 @@ import time
 import ./cash { Amount }
 import ./machine { RefillDays }
 
-// Exports often write sixty as 60.00.
-type WrittenAmount = Decimal(2)
-
-data Row { machine: Text, date: time.Date, time: time.TimeOfDay?, amount: WrittenAmount }
+data Row { machine: Text, date: time.Date, time: time.TimeOfDay?, amount: Text }
 
 Row is csv.Csv
 
@@ -19,7 +16,7 @@ pub data BadAmount { line: Int }
 
 BadAmount is Shown {
   fn text(self) -> LogLine {
-    "line {@line}: the amount must be a whole number from 1 to 1,000,000,000,000"
+    "line {@line}: the amount must be a whole number from 1 to 10^12, written like 1000 or 1000.00"
   }
 }
 
@@ -38,8 +35,14 @@ pub fn parse_requests(text: Str) -> Map<Text, List<Request>> {
   by_machine
 }
 
-fn whole_amount(written: WrittenAmount) -> Amount? {
-  if written.units % 100 == 0 { Amount.of(written.units / 100) } else { none }
+// Exports often write sixty as 60.00. But 1.000 is one in some and a thousand in others.
+fn whole_amount(written: Str) -> Amount? {
+  (whole, fraction) = written.cut('.')
+  if fraction is some(digits) and (digits.size == 3 or digits.bytes.any(digit => digit != '0')) {
+    return none
+  }
+
+  Amount.of(try whole.to_int())
 }
 
 // `day` is 1 on the day of the refill, which comes before that day's first customer.

@@ -39,7 +39,7 @@ test "dates may be thousands of years apart" {
 }
 
 test "an amount that notes could never pay is a mistake in the file" {
-  amount = each("0", "-20", "20.50", "1000000000001")
+  amount = each("0", "-20", "20.50", "1000000000001", "", "sixty", "1.000.000")
   expect parse_requests(
     "machine,date,amount\nA,2026-03-02,10\nA,2026-03-02,{amount}\n"
   ) fails BadAmount { line: 3 }

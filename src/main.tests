@@ -143,8 +143,9 @@ test "bad input exits with 2 before anything is planned" with scenarios {
     expect run_command("m.json w.csv") == refusal("w.csv: there are no withdrawals at \"Kiosk\"")
 
     write_file("w.csv", withdrawals + "Kiosk,2026-03-05,,-20\n")
-    expect run_command("m.json w.csv")
-      == refusal("w.csv: line 7: the amount must be a whole number from 1 to 1,000,000,000,000")
+    expect run_command("m.json w.csv") == refusal(
+      "w.csv: line 7: the amount must be a whole number from 1 to 10^12, written like 1000 or 1000.00"
+    )
   })
 }
 
