@@ -86,9 +86,15 @@ test "a file's rows end up in the periods that the calendar puts them in" (
 
   expect past.withdrawal_count() == visits.size
 
+  // A period is whole if it has withdrawals, and the records reach both of its ends with no empty
+  // period on the way.
   refills = List.filled_by(24, i => (refill_day else days[0]) + (i - 12) * refill_days)
-  expect past.covers_a_period(refill_days)
-    == refills.any(day => days[0] <= day and day + refill_days - 1 <= days[days.size - 1])
+  expect past.covers_a_period(refill_days) == refills.any(opening => {
+    closing = opening + refill_days - 1
+    days.any(day => opening <= day <= closing)
+      and days.any(day => opening - refill_days <= day <= opening)
+      and days.any(day => closing <= day <= closing + refill_days)
+  })
 }
 
 type Groups = List<Group> where 1 <= it.size <= 3
