@@ -27,7 +27,9 @@
 - When two payouts have equally few notes, the one with more of the larger notes is used.
 - A period with no withdrawals is left out, as a gap in the records. A first or last period that's
   only partly covered counts like a whole one, which raises the average idle money that's shown.
-  That average is rounded down. If no period is whole, the report warns of it.
+  That average is rounded down.
+- The report warns if no period is whole. A period is whole if, at each end, it has a withdrawal on
+  that day or adjoins a period that has some.
 - A valid current mix is kept unless another is strictly better. One that isn't valid is shown with
   the reason, and is replaced even by a mix that refuses more.
 - A cassette may be left empty. Packing tries each cassette's current note first.

@@ -136,9 +136,20 @@ fn in_time_order(requests: [Request]) -> List<Request> {
 
 pub fn History.withdrawal_count(self) -> Int { @periods.sum(period => period.withdrawals.size) }
 
-// Whether the dates span all the days from some refill to the next.
+// Whether the records go on after the period at `i`, with no gap.
+pub fn has_next(periods: [Period], i: Size) -> Bool {
+  periods.get(i + 1)?.number == periods[i].number + 1
+}
+
+pub fn Period.last_day(self) -> Int { @withdrawals[@withdrawals.size - 1].day }
+
+// Whether the records run unbroken from some refill to the next.
 pub fn History.covers_a_period(self, refill_days: RefillDays) -> Bool {
-  first_day = @periods[0].withdrawals[0].day
-  days_before_refill = (1 - first_day).floor_mod(refill_days)
-  time.days_between(@first, @last) + 1 >= days_before_refill + refill_days
+  for i, period in @periods {
+    has_start = period.withdrawals[0].day == 1 or (i > 0 and has_next(@periods, i - 1))
+    has_end = period.last_day() == refill_days or has_next(@periods, i)
+    if has_start and has_end { return true }
+  }
+
+  false
 }

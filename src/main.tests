@@ -110,7 +110,7 @@ test "the report says when to keep the current mix" with scenarios {
 
 test "a history with no whole period gets a warning" with scenarios {
   with_tool(() => {
-    expect output_with(`days": 2`, `days": 5`).contains("Warning: these dates span no whole")
+    expect output_with(`days": 2`, `days": 5`).contains("Warning: the records cover no whole")
     expect not output_with(`days": 2`, `days": 4`).contains("Warning")
 
     // Four days of a four-day period aren't enough if a refill falls among them.

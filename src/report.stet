@@ -30,7 +30,7 @@ fn heading(machine: Machine, past: History) -> Text {
   var text = "== {machine.name} ==\n"
   text.add("{withdrawals} from {past.first} to {past.last}, {interval} between refills\n")
   if not past.covers_a_period(machine.refill_days) {
-    text.add("Warning: these dates span no whole refill period, so the mix may be too small.\n")
+    text.add("Warning: the records cover no whole refill period, so the mix may be too small.\n")
   }
 
   text

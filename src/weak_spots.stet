@@ -1,6 +1,6 @@
 // Finds the amounts that a mix fails first.
 import ./cash { Amount }
-import ./history { Period }
+import ./history { Period, has_next }
 import ./machine { Fill, Machine }
 import ./replay { serve }
 import ./stock { Stock }
@@ -30,8 +30,7 @@ pub fn after_missed_refill(machine: Machine, mix: [Fill], periods: [Period]) -> 
   for i, period in periods {
     var stock = Stock(mix)
     _ = serve(edit stock, machine.payout, period.withdrawals, (_, _) => {})
-    has_next = periods.get(i + 1)?.number == period.number + 1
-    next = periods[if has_next { i + 1 } else { i }]
+    next = periods[if has_next(periods, i) { i + 1 } else { i }]
     tally.replay(edit stock, machine, next, days_before: machine.refill_days)
   }
 
