@@ -34,6 +34,12 @@ test "a period before a gap in the records is repeated, and isn't joined to the 
     == ["60 x1, day 8 with 40", "80 x1, day 8 with 20"]
 }
 
+test "cash for eight days doesn't last two weeks because the records end on the eighth" {
+  periods = periods_of([List.filled(7, 20), [20]])
+  expect described(after_missed_refill(small_machine([9]), mix_of([(20, 8)]), periods))
+    == ["20 x6, day 9 with 0"]
+}
+
 test "the earlier day comes first, then the earlier customer, and then the smaller amount" {
   visits = [(0, 2), (0, 9), (0, 7), (2, 4), (2, 5), (2, 7), (5, 3)].map(((day, tens)) => Visit {
     day,
