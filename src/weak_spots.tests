@@ -91,3 +91,31 @@ test "every refusal is counted once" (method: payout.Method, demand: Demand) {
   expect on_schedule(machine, mix, periods).sum(spot => spot.times)
     == model_score(mix, machine.payout, periods).0
 }
+
+type Interval = Int where 1 <= it <= 4
+type Spare = Int where 0 <= it <= 3
+
+// This uses no model. One customer a day takes one note, so the day on which they run out is known.
+test "a steady machine runs dry on the same day, wherever its records begin and end" (
+  refill_days: Interval,
+  before: Spare,
+  after: Spare,
+  spare_notes: Spare,
+  resumes_after_gap: Bool,
+) {
+  // The records have a whole period from day 4, and some days on each side of it.
+  visits = List.filled_by(before + refill_days + after, i => Visit {
+    day: 4 - before + i,
+    slot: none,
+    tens: 2,
+  })
+
+  var periods = model_periods(visits, refill_days, refill_day: 4)
+  if resumes_after_gap { periods.push(Period { ..periods[0], number: 20 }) }
+
+  notes = refill_days + spare_notes
+  machine = Machine { ..small_machine([9]), refill_days }
+  dry_days =
+    after_missed_refill(machine, mix_of([(20, notes)]), periods).map(spot => spot.soonest.day)
+  expect dry_days == if notes < 2 * refill_days { [notes + 1] } else { [] }
+}
