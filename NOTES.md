@@ -35,8 +35,9 @@
 - A cassette may be left empty. Packing tries each cassette's current note first.
 - Failing amounts are listed by the day of their first refusal, then by how many customers came
   before it in its period, and then smallest first. If two periods tie, the earlier gives the cash.
-- For a missed refill, each load also serves the next period's customers, or its own again if the
-  history has no next period. That table leaves out the amounts that already fail on schedule.
+- For a missed refill, each load also serves the next period's customers. On any of those days after
+  the records end or break off, its own customers come again. That table leaves out the amounts that
+  already fail on schedule.
 - Withdrawals at a machine that isn't listed are skipped, with a message. A listed machine with no
   withdrawals is an error, and so is an amount that's zero, negative or not whole (60.00 is whole).
 - An amount with just three digits after a dot, like 1.000, is an error, since it may be a thousand.

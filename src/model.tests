@@ -114,6 +114,22 @@ pub fn model_periods(visits: [Visit], refill_days: Int, refill_day: Int) -> List
   periods
 }
 
+// Each day of the next period has its own customers if the records reach it, and otherwise those
+// who came one period earlier.
+fn day_by_day_after(period: Period, periods: [Period], refill_days: Int) -> List<Withdrawal> {
+  next =
+    periods.filter(other => other.number == period.number + 1).flat_map(other => other.withdrawals)
+  records_go_on = not next.is_empty() and periods.any(other => other.number == period.number + 2)
+  var queue = List<Withdrawal>()
+  for day in 1..=refill_days {
+    is_recorded = records_go_on or next.any(withdrawal => withdrawal.day >= day)
+    source = if is_recorded { next } else { period.withdrawals }
+    queue.append(source.filter(withdrawal => withdrawal.day == day))
+  }
+
+  queue
+}
+
 data Failure { amount: Int, period: Int, day: Int, customer: Int, cash: Int }
 
 // The rows of a table of failing amounts: the amount, its first day, the cash inside then, and the
@@ -126,17 +142,16 @@ pub fn model_failing_amounts(
 ) -> List<List<Int>> {
   var failures = List<Failure>()
   for period in periods {
-    var cassettes = copy mix, counted = period.number, days_before = 0
+    var cassettes = copy mix, queue = copy period.withdrawals, days_before = 0
     if misses_refill {
       for withdrawal in period.withdrawals {
         _ = pay(edit cassettes, machine.payout, withdrawal.amount)
       }
 
-      if periods.any(other => other.number == period.number + 1) { counted += 1 }
+      queue = day_by_day_after(period, periods, machine.refill_days)
       days_before = machine.refill_days
     }
 
-    queue = periods.filter(other => other.number == counted).flat_map(other => other.withdrawals)
     for customer, withdrawal in queue {
       if pay(edit cassettes, machine.payout, withdrawal.amount) { continue }
       failures.push(Failure {

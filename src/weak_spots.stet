@@ -1,6 +1,6 @@
 // Finds the amounts that a mix fails first.
 import ./cash { Amount }
-import ./history { Period, has_next }
+import ./history { Period, Withdrawal, has_next }
 import ./machine { Fill, Machine }
 import ./replay { serve }
 import ./stock { Stock }
@@ -17,31 +17,45 @@ pub fn on_schedule(machine: Machine, mix: [Fill], periods: [Period]) -> List<Wea
   var tally = Tally {}
   for period in periods {
     var stock = Stock(mix)
-    tally.replay(edit stock, machine, period, days_before: 0)
+    tally.replay(edit stock, machine, period.withdrawals, days_before: 0)
   }
 
   tally.soonest_first()
 }
 
-// What fails after a refill is missed, so that one load has to serve the next period too. If the
-// history has no next period, the same customers come again.
+// What fails after a refill is missed, so that one load has to serve the next period too.
 pub fn after_missed_refill(machine: Machine, mix: [Fill], periods: [Period]) -> List<WeakSpot> {
   var tally = Tally {}
   for i, period in periods {
     var stock = Stock(mix)
     _ = serve(edit stock, machine.payout, period.withdrawals, (_, _) => {})
-    next = periods[if has_next(periods, i) { i + 1 } else { i }]
-    tally.replay(edit stock, machine, next, days_before: machine.refill_days)
+    tally.replay(edit stock, machine, customers_after(periods, i), days_before: machine.refill_days)
   }
 
   tally.soonest_first()
 }
 
+// Who comes in the period after the one at `i`. From where the records stop, its own customers come
+// again on the same days.
+fn customers_after(periods: [Period], i: Size) -> List<Withdrawal> {
+  own = periods[i].withdrawals
+  if not has_next(periods, i) { return own }
+  next = periods[i + 1]
+  if has_next(periods, i + 1) { return next.withdrawals }
+  next.withdrawals + own.filter(withdrawal => withdrawal.day > next.last_day())
+}
+
 type Tally { by_amount: Map<Amount, WeakSpot> = Map() }
 
-fn Tally.replay(edit self, edit stock: Stock, machine: Machine, period: Period, days_before: Int) {
-  _ = serve(edit stock, machine.payout, period.withdrawals, (customer, left) => {
-    withdrawal = period.withdrawals[customer]
+fn Tally.replay(
+  edit self,
+  edit stock: Stock,
+  machine: Machine,
+  withdrawals: [Withdrawal],
+  days_before: Int,
+) {
+  _ = serve(edit stock, machine.payout, withdrawals, (customer, left) => {
+    withdrawal = withdrawals[customer]
     @add(withdrawal.amount, Refusal {
       day: days_before + withdrawal.day,
       customer,

@@ -19,7 +19,7 @@ test "amounts are ranked by how soon after any refill they fail" {
 test "after a missed refill, the next period's customers get what's left" {
   periods = periods_of([[60, 20], [20, 40], [20]])
   expect described(after_missed_refill(small_machine([9]), mix_of([(20, 5)]), periods))
-    == ["40 x1, day 9 with 0"]
+    == ["40 x2, day 9 with 0"]
 }
 
 test "a history of one period is repeated" {
