@@ -29,6 +29,22 @@ test "the local search finds the best score on these busy machines" {
   expect score_of(machine, periods, local.order) == score_of(machine, periods, exhaustive.order)
 }
 
+const tight_week = [
+  100, 30, 30, 30, 100, 100, 30, 30, 30, 120, 100, 100, 100, 80, 80, 100, 120, 100, 30, 30, 100, 80,
+  80, 120, 30, 120, 30, 100, 30, 100, 30, 100, 100, 100, 30, 100, 30, 80,
+]
+
+fn tight_machine(insured_limit: Int) -> Machine {
+  Machine {
+    ..small_machine([80, 100, 30], insured_limit),
+    payout: payout.Rule { method: :fewest_notes, max_notes: 5 },
+  }
+}
+
+test "at the insured limit, two bundles of fifties are changed for five of twenties" {
+  expect best_order(tight_machine(2500), periods_of([tight_week]), budget: 0).order == [2, 9, 1]
+}
+
 type Capacity = Int where 1 <= it <= 90
 type Limit = Int where 1 <= it <= 5000
 
