@@ -45,6 +45,17 @@ test "at the insured limit, two bundles of fifties are changed for five of twent
   expect best_order(tight_machine(2500), periods_of([tight_week]), budget: 0).order == [2, 9, 1]
 }
 
+test "whatever the insured limit, the local search refuses as few as trying every mix does" {
+  var machine = tight_machine(each(10..36) * 100)
+  machine.payout.method = each(payout.Method.all)
+
+  // The same customers come, but the week begins at different points.
+  start = each(0, 10, 20, 30)
+  periods = periods_of([tight_week[start..] + tight_week[..start]])
+  local = score_of(machine, periods, best_order(machine, periods, budget: 0).order)
+  expect local.refused == score_of(machine, periods, best_order(machine, periods).order).refused
+}
+
 type Capacity = Int where 1 <= it <= 90
 type Limit = Int where 1 <= it <= 5000
 
