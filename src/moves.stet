@@ -5,6 +5,9 @@ import ./packing { Order, fits }
 // A favored note starts with this many bundles for each one of the others.
 const favored_share = 6
 
+// An exchange gives up at most this many bundles.
+const max_exchanged = 3
+
 // Full machines for each set of denominations that there are cassettes for: one that shares the
 // room evenly, and one that favors each note in the set. The empty set gives an empty machine.
 pub fn starting_orders(machine: Machine) -> List<Order> {
@@ -76,6 +79,28 @@ pub fn nudges_from(machine: Machine, order: Order) -> List<Order> {
       for more in lowest[kind] + 1..=bundles + 1 {
         nudged = with_bundles(lowest, kind, more)
         if fits(machine, nudged) { orders.push(nudged) }
+      }
+    }
+  }
+
+  orders
+}
+
+// The orders that give up a few bundles of one note for about the same money in another, or as much
+// of that as fits. That may be five bundles for two, which no step or nudge tries.
+pub fn exchanges_from(machine: Machine, order: Order) -> List<Order> {
+  var orders = List<Order>()
+  for kind, given in machine.denominations {
+    for count in 1..=min(order[kind], max_exchanged) {
+      lowered = with_fewer(order, kind, count)
+      for other, taken in machine.denominations {
+        if other == kind { continue }
+        same_money = count * given.bundle_value() / taken.bundle_value()
+        for added in same_money..=same_money + 1 {
+          bundles = most_that_fits(machine, lowered, other, order[other] + added)
+            else panic("less than an order that fits will fit too")
+          orders.push(with_bundles(lowered, other, bundles))
+        }
       }
     }
   }

@@ -82,8 +82,8 @@ fn Search.sweep(edit self, start: Trial) -> Trial {
 fn Search.polish(edit self, start: Trial) -> Trial {
   var best = start
   loop {
-    nudged = @best_of([copy best.order] + moves.nudges_from(@machine, best.order))
-    next = @sweep(nudged)
+    nearby = moves.nudges_from(@machine, best.order) + moves.exchanges_from(@machine, best.order)
+    next = @sweep(@best_of([copy best.order] + nearby))
     if not next.score.beats(best.score) { return best }
     best = next
   }
