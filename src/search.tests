@@ -1,7 +1,7 @@
 import random
 import ./machine { Denomination }
 import ./payout
-import ./samples { Demand, MachineSample, periods_of, periods_of_tens, small_machine }
+import ./samples { Demand, MachineSample, mix_of, periods_of, periods_of_tens, small_machine }
 
 fn score_of(machine: Machine, periods: [Period], order: Order) -> Score {
   mix = pack(machine, order) else panic("the order fits")
@@ -54,6 +54,22 @@ test "whatever the insured limit, the local search refuses as few as trying ever
   periods = periods_of([tight_week[start..] + tight_week[..start]])
   local = score_of(machine, periods, best_order(machine, periods, budget: 0).order)
   expect local.refused == score_of(machine, periods, best_order(machine, periods).order).refused
+}
+
+test "a current mix with a bundle to spare is trimmed, though no other start leads there" {
+  machine = Machine {
+    ..small_machine([100, 100, 100], insured_limit: 3400),
+    denominations: [200, 100, 50, 20, 10].map(note => Denomination { note, bundle: 10 }),
+    payout: payout.Rule { method: :largest_first, max_notes: 5 },
+    current: mix_of([(100, 10), (50, 30), (10, 80)]),
+  }
+
+  week = [
+    30, 70, 70, 30, 70, 70, 30, 30, 500, 70, 30, 30, 500, 30, 500, 100, 70, 500, 500, 100, 70, 500,
+    100, 30, 70, 100, 30, 70, 500, 70, 70, 100, 100, 70, 30, 30, 100, 70, 30, 100,
+  ]
+
+  expect best_order(machine, periods_of([week]), budget: 0).order == [0, 1, 3, 0, 7]
 }
 
 type Capacity = Int where 1 <= it <= 90
