@@ -75,8 +75,26 @@ test "a current mix with a bundle to spare is trimmed, though no other start lea
 type Capacity = Int where 1 <= it <= 90
 type Limit = Int where 1 <= it <= 5000
 
+// The proposal is the current mix unless the search beats it, so that has to pass too.
 fn expect_local_best(machine: Machine, periods: [Period]) {
   best = best_order(machine, periods, budget: 0).order
+  expect_no_better_neighbor(machine, periods, best)
+
+  current = machine.current else return
+  if machine.fault(current) is not none { return }
+  now = replay.score(current, machine.payout, periods)
+  expect not now.beats(score_of(machine, periods, best))
+  if now == score_of(machine, periods, best) {
+    held = machine.denominations.map(
+      supplied => Size(
+        current.filter(fill => fill.note == supplied.note).sum(fill => fill.count) / supplied.bundle
+      )
+    )
+    expect_no_better_neighbor(machine, periods, held)
+  }
+}
+
+fn expect_no_better_neighbor(machine: Machine, periods: [Period], best: Order) {
   for kind, bundles in best {
     for changed in [max(bundles - 1, 0), bundles + 1] {
       var other = copy best
@@ -103,6 +121,16 @@ test "nor does it with uneven bundles, a current mix or a low limit on notes" (
   demand: Demand,
 ) {
   expect_local_best(sample.machine(), periods_of_tens(demand))
+}
+
+test "nor when the current mix is any of the best few, which are the hardest to improve on" {
+  machine = tight_machine(each(2000, 2300))
+  start = each(0, 10, 20, 30)
+  periods = periods_of([tight_week[start..] + tight_week[..start]])
+  var search = Search { machine, periods }
+  ranking = search.ranked(every_order(machine, max_orders: 1000) else panic("there are few"))
+  current = pack(machine, ranking[each(0..5)].order)
+  expect_local_best(Machine { ..machine, current }, periods)
 }
 
 test "every order is listed, unless there are too many" {
