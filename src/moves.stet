@@ -26,6 +26,16 @@ pub fn starting_orders(machine: Machine) -> List<Order> {
   seeds.filter(seed => fits(machine, seed)).map(seed => scaled_up(machine, seed))
 }
 
+// What the machine is loaded with today, if that's known and valid.
+pub fn current_order(machine: Machine) -> Order? {
+  current = try machine.current
+  if machine.fault(current) is not none { return none }
+  machine.denominations.map(supplied => {
+    notes = current.sum(fill => if fill.note == supplied.note { Int(fill.count) } else { 0 })
+    Size(notes / supplied.bundle)
+  })
+}
+
 // Adds to each of an order's notes in turn, by an eighth or so, until no more fits.
 fn scaled_up(machine: Machine, take order: Order) -> Order {
   loop {

@@ -1,5 +1,6 @@
 // Looks for the order with the best score. It tries them all if there are few enough. Otherwise it
-// starts from each set of denominations, and moves bundles for as long as that helps.
+// starts from each set of denominations and from the current mix, and moves bundles for as long as
+// that helps.
 import parallel
 import ./history { Period }
 import ./machine { Machine }
@@ -63,7 +64,13 @@ fn Search.explore(edit self) -> Trial {
   starts = @ranked(moves.starting_orders(@machine))
   swept = starts.first_items(start_count).map(start => @sweep(start).order)
   finalists = @ranked(swept)
-  polished = finalists.first_items(finalist_count).map(finalist => @polish(finalist).order)
+  var polished = finalists.first_items(finalist_count).map(finalist => @polish(finalist).order)
+
+  // The current mix is kept unless it's beaten, so it has to be polished however it ranks.
+  if moves.current_order(@machine) is some(current) {
+    polished.push(@polish(@best_of([current])).order)
+  }
+
   @best_of(polished)
 }
 
