@@ -7,6 +7,16 @@
   only breaks ties: one refusal fewer is worth any amount of it.
 - **Should a mix have a safety margin?** The spec asks for the least idle money, so there is none.
   A week that's busier than any in the history may see refusals.
+- **Should a partly covered period count toward idle money?** It counts like a whole one, so the
+  average that's shown is too high: a week that leaves 0 of 7,000, followed by one more withdrawal,
+  shows 3,450. The alternative is to average whole periods only, which a short history may not have.
+- **Must the mix be the very best?** On a large machine the search can miss it, and the report says
+  that it didn't try every possibility. Trying them all could take hours for each machine.
+- **How many cassettes is "few"?** Up to 12 are accepted. With seven notes and cassettes that all
+  differ in size, eight took 5 seconds and twelve over a minute. If real machines are like that,
+  packing needs a faster method. If not, the limit could be lower.
+- **Is it costly to change a cassette's note?** The spec doesn't count that, so packing may change
+  two cassettes where one would do. It could look for the fewest changes instead.
 
 ## Rules that must always hold
 1. A customer gets exactly the amount they asked for, or nothing.
@@ -25,9 +35,8 @@
 - A customer who is refused doesn't try another amount.
 - Cassettes with the same note act as one.
 - When two payouts have equally few notes, the one with more of the larger notes is used.
-- A period with no withdrawals is left out, as a gap in the records. A first or last period that's
-  only partly covered counts like a whole one, which raises the average idle money that's shown.
-  That average is rounded down.
+- A period with no withdrawals is left out, as a gap in the records. One that's only partly covered
+  counts like a whole one. The average idle money is rounded down.
 - The report warns if no period is whole. A period is whole if, at each end, it has a withdrawal on
   that day or adjoins a period that has some.
 - A valid current mix is kept unless another is strictly better. One that isn't valid is shown with
@@ -42,5 +51,5 @@
   withdrawals is an error, and so is an amount that's zero, negative or not whole (60.00 is whole).
 - An amount with just three digits after a dot, like 1.000, is an error, since it may be a thousand.
 - `--slips` replaces its file, but refuses to replace one of the inputs.
-- The spec's "few cassettes" is taken as at most 12. So that sums can't overflow, amounts go up to
-  10^12, a note's value to 10^9, and counts of notes or days to 10^6.
+- So that sums can't overflow, amounts go up to 10^12, a note's value to 10^9, and counts of notes
+  or days to 10^6.

@@ -39,7 +39,8 @@ The report begins:
 
 "From day" is the soonest that an amount was refused after any refill, whose own day is day 1.
 `--amounts` sets the length of those tables, and is 5 by default. Without `--slips`, the slips are
-printed after the reports. The exit code is 2 for bad input, and 3 if output couldn't be written.
+printed after the reports. The exit code is 2 for bad input, 3 if output couldn't be written, and
+141 if its reader went away, as with `| head`, which ends the run before any slips are saved.
 
 ## Input
 Money is in whole units of one currency. The first file is a JSON list of machines, like
@@ -59,15 +60,19 @@ Money is in whole units of one currency. The first file is a JSON list of machin
 The method `largest_first` takes as many of each note as it can and never goes back, so with fifties
 and twenties it refuses sixty. `fewest_notes` finds the shortest combination, if there is any.
 
-The second file is CSV, with the columns `machine`, `date` (2026-11-02), `amount` and optionally
-`time` (14:30 or 14:30:05). Other columns are ignored. Include the requests that were refused, or
-the plan will take it that nobody wants those amounts.
+The second file is CSV in UTF-8, with the columns `machine`, `date` (2026-11-02), `amount` (1000 or
+1000.00) and optionally `time` (14:30 or 14:30:05). Other columns are ignored, but no two may have
+the same name. Include the requests that were refused, or the plan will take it that nobody wants
+those amounts.
 
 ## The search
 It tries every mix if that takes only a second or two. Otherwise it improves on the most promising
-ones, moving bundles for as long as that helps, and the report says so. That can miss the best mix,
-as it did for 3 of 200 generated machines. On four cores, a year at a busy four-cassette machine
-(100,000 withdrawals) takes a few seconds, and a million withdrawals at one machine take a minute.
+ones and on a valid current mix, moving bundles for as long as that helps, and the report says so.
+That can miss the best mix, as it did for 1 of 123 generated machines that needed it.
+
+On four cores, a year at a busy four-cassette machine (100,000 withdrawals) takes under ten seconds,
+and a million withdrawals at one machine take up to a minute. Twelve cassettes can take minutes, if
+their sizes differ or there are a dozen notes to choose from.
 
 ## What's proved, and what's tested
 Proved for every input, in any run that finishes without a panic:
@@ -93,13 +98,20 @@ Proved for every input, in any run that finishes without a panic:
 Only tested, against a [slow model](src/model.tests) on small generated inputs:
 - That each row of the withdrawals file reaches its own machine, with its date, time and amount, and
   is split by that machine's refills.
-- That the search finds the best mix when it tries every possibility. The local search is tested to
-  end where one bundle more or fewer doesn't help, and to find the best mix in some fixed cases.
+- That the search finds the best mix when it tries every possibility. The proofs would allow any
+  valid mix that's no worse than the current one, and an empty machine if there's no current one.
 - The tables of failing amounts, on schedule and after a missed refill.
 - That every machine gets a report and a slip, with the right rows, totals and figures.
 
+Only tested, on generated inputs with no model:
+- That an amount is never misread, whatever marks its thousands and cents.
+- That one bundle more or fewer doesn't improve on the local search, or on a current mix it keeps.
+- That a short history gets its warning, and that a steady machine that misses a refill runs dry on
+  the same day wherever its records stop.
+
 Only tested, on fixed cases:
-- The layout of reports and slips, the count of mixes tried, the warnings and the error messages.
+- That the local search refuses as few as trying every mix does.
+- The layout of reports and slips, the count of mixes tried and the error messages.
 - That saved slips are never half written, and never replace an input.
 
 The ranges of the numbers in the files are checked as they're read. That the program finishes, and
