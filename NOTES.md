@@ -1,22 +1,9 @@
 # Notes
 
 ## Open questions
-- **Which payout rules do the bank's machines use?** The spec names none. There are two, each with
-  a limit on the notes in one payout: largest note first, and fewest notes.
-- **What is idle money?** Here it's the cash still in the machine when the next refill comes. It
-  only breaks ties: one refusal fewer is worth any amount of it.
-- **Should a mix have a safety margin?** The spec asks for the least idle money, so there is none.
-  A week that's busier than any in the history may see refusals.
 - **Should a partly covered period count toward idle money?** It counts like a whole one, so the
   average that's shown is too high: a week that leaves 0 of 7,000, followed by one more withdrawal,
   shows 3,450. The alternative is to average whole periods only, which a short history may not have.
-- **Must the mix be the very best?** On a large machine the search can miss it, and the report says
-  that it didn't try every possibility. Trying them all could take hours for each machine.
-- **How many cassettes is "few"?** Up to 12 are accepted. With seven notes and cassettes that all
-  differ in size, eight took 5 seconds and twelve over a minute. If real machines are like that,
-  packing needs a faster method. If not, the limit could be lower.
-- **Is it costly to change a cassette's note?** The spec doesn't count that, so packing may change
-  two cassettes where one would do. It could look for the fewest changes instead.
 
 ## Rules that must always hold
 1. A customer gets exactly the amount they asked for, or nothing.
@@ -29,6 +16,14 @@
 8. A packing slip shows the same mix as the machine's report.
 
 ## Other rules
+- The bank's machines pay by one of two rules, each with a limit on the notes in one payout: largest
+  note first, or fewest notes.
+- Idle money is the cash still in the machine when the next refill comes. It only breaks ties: one
+  refusal fewer is worth any amount of it.
+- A mix has no safety margin, so a week that's busier than any in the history may see refusals.
+- On a large machine the search may miss the best mix, so long as the report says that it didn't try
+  every possibility.
+- A machine may have up to 12 cassettes, and that many may be slow. The bank's have four or five.
 - A refill swaps in freshly packed cassettes, before that day's first customer.
 - Withdrawals are replayed by date and time, and otherwise in the file's order. A row with no time
   counts as midnight.
@@ -41,7 +36,8 @@
   that day or adjoins a period that has some.
 - A valid current mix is kept unless another is strictly better. One that isn't valid is shown with
   the reason, and is replaced even by a mix that refuses more.
-- A cassette may be left empty. Packing tries each cassette's current note first.
+- A cassette may be left empty. Packing tries each cassette's current note first, but changing a
+  note has no cost, so it may change two cassettes where one would do.
 - Failing amounts are listed by the day of their first refusal, then by how many customers came
   before it in its period, and then smallest first. If two periods tie, the earlier gives the cash.
 - For a missed refill, each load also serves the next period's customers. On any of those days after
