@@ -245,7 +245,7 @@ test "each machine's report and slip show the same best mix, with the model's fi
     // Several mixes may be equally good, so the program chooses one and the model judges it.
     mix = plan.propose(machine, periods).mix
     expect model_is_valid(machine, mix)
-    expect model_score(mix, machine.payout, periods) == model_best_score(machine, periods)
+    expect model_score(machine, mix, periods) == model_best_score(machine, periods)
 
     span = "{date_after(first_date, days[0])} to {date_after(first_date, days[days.size - 1])}"
     interval = machine.refill_days.with_noun("day")

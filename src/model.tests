@@ -6,12 +6,12 @@ import ./payout { Rule }
 import ./samples { Visit }
 
 // Returns the number of refusals and the idle cash.
-pub fn model_score(mix: [Fill], rule: Rule, periods: [Period]) -> (Int, i128) {
+pub fn model_score(machine: Machine, mix: [Fill], periods: [Period]) -> (Int, i128) {
   var refused = 0, idle = i128(0)
   for period in periods {
     var cassettes = copy mix
     for withdrawal in period.withdrawals {
-      if not pay(edit cassettes, rule, withdrawal.amount) { refused += 1 }
+      if not pay(edit cassettes, machine.payout, withdrawal.amount) { refused += 1 }
     }
 
     idle += cassettes.sum(fill => fill.note * fill.count)
@@ -78,8 +78,7 @@ pub fn model_best_score(machine: Machine, periods: [Period]) -> (Int, i128) {
   }
 
   valid = mixes.filter(mix => model_is_valid(machine, mix))
-  valid.map(mix => model_score(mix, machine.payout, periods)).min()
-    else panic("an empty machine is valid")
+  valid.map(mix => model_score(machine, mix, periods)).min() else panic("an empty machine is valid")
 }
 
 // An empty cassette is listed once.

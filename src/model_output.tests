@@ -48,7 +48,7 @@ pub fn model_comparison(machine: Machine, proposed: Mix, periods: [Period]) -> L
     lines.push("Cassette {i + 1} {cells.join(" ")}")
   }
 
-  scores = mixes.map(mix => model_score(mix, machine.payout, periods))
+  scores = mixes.map(mix => model_score(machine, mix, periods))
   loaded = mixes.map(mix => mix.sum(fill => fill.note * fill.count))
   idle = scores.map(score => Int(score.1) / periods.size)
   lines.push("Cash loaded {numbers(loaded)}")

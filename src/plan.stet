@@ -18,8 +18,7 @@ spec fn serves_better(load: [Pile], other: [Pile], rule: Rule, periods: [Period]
 pub fn propose(machine: Machine, periods: [Period]) -> Proposal {
   claim machine.allows(result.mix)
   claim if machine.current is some(now) and machine.allows(now) {
-    score(result.mix, machine.payout, periods).refused
-      <= score(now, machine.payout, periods).refused
+    score(machine, result.mix, periods).refused <= score(machine, now, periods).refused
   }
 
   // A valid current mix is only replaced by one that refuses fewer customers, or as many with less
@@ -37,6 +36,6 @@ pub fn propose(machine: Machine, periods: [Period]) -> Proposal {
 fn better_of_current_and(found: Mix, machine: Machine, periods: [Period]) -> Mix {
   current = machine.current else return found
   if machine.fault(current) is not none { return found }
-  is_better = score(found, machine.payout, periods).beats(score(current, machine.payout, periods))
+  is_better = score(machine, found, periods).beats(score(machine, current, periods))
   if is_better { found } else { current }
 }

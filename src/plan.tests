@@ -55,12 +55,12 @@ test "no valid mix of a small machine does better in the model" (
   for a in every_fill(first) {
     for b in every_fill(second) {
       if a.note * a.count + b.note * b.count <= limit {
-        scores.push(model_score([a, b], machine.payout, periods))
+        scores.push(model_score(machine, [a, b], periods))
       }
     }
   }
 
-  expect model_score(propose(machine, periods).mix, machine.payout, periods) == scores.min()
+  expect model_score(machine, propose(machine, periods).mix, periods) == scores.min()
 }
 
 test "a current mix is kept just when it's valid and no other does better" (
@@ -68,14 +68,14 @@ test "a current mix is kept just when it's valid and no other does better" (
   demand: Demand,
 ) {
   machine = sample.machine()
-  periods = periods_of_tens(demand)
+  periods = periods_of_tens(demand, machine.refill_days)
   best = model_best_score(machine, periods)
   proposed = propose(machine, periods).mix
   expect model_is_valid(machine, proposed)
-  expect model_score(proposed, machine.payout, periods) == best
+  expect model_score(machine, proposed, periods) == best
 
   current = machine.current else return
-  if model_is_valid(machine, current) and model_score(current, machine.payout, periods) == best {
+  if model_is_valid(machine, current) and model_score(machine, current, periods) == best {
     expect proposed == current
   } else {
     expect proposed != current

@@ -1,6 +1,6 @@
 // Replays past withdrawals against a mix. Each refill swaps the cassettes for freshly packed ones.
 import ./history { Period, Withdrawal }
-import ./machine { Fill }
+import ./machine { Fill, Machine }
 import ./payout { Pile, Rule, worth }
 import ./stock { Stock }
 
@@ -49,18 +49,18 @@ pub proof fn cash_is_accounted_for(load: [Pile], rule: Rule, withdrawals: [Withd
   }
 }
 
-pub fn score(mix: [Fill], rule: Rule, periods: [Period]) -> Score {
-  claim result.refused == refusal_count(Stock(mix).piles, rule, periods)
-  claim result.idle == idle_cash(Stock(mix).piles, rule, periods)
+pub fn score(machine: Machine, mix: [Fill], periods: [Period]) -> Score {
+  claim result.refused == refusal_count(Stock(mix).piles, machine.payout, periods)
+  claim result.idle == idle_cash(Stock(mix).piles, machine.payout, periods)
 
   full = Stock(mix)
   var total = Score { refused: 0, idle: 0 }
   for at, period in periods {
-    invariant total.refused == refusal_count(full.piles, rule, periods[..at])
-    invariant total.idle == idle_cash(full.piles, rule, periods[..at])
+    invariant total.refused == refusal_count(full.piles, machine.payout, periods[..at])
+    invariant total.idle == idle_cash(full.piles, machine.payout, periods[..at])
 
     var stock = copy full
-    total.refused += serve(edit stock, rule, period.withdrawals, (_, _) => {})
+    total.refused += serve(edit stock, machine.payout, period.withdrawals, (_, _) => {})
     total.idle += stock.value()
   }
 

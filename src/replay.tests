@@ -1,11 +1,10 @@
 import ./model { model_score }
-import ./samples { Demand, mix_of, periods_of, periods_of_tens }
-
-const fewest = Rule { method: :fewest_notes, max_notes: 40 }
+import ./samples { Demand, mix_of, periods_of, periods_of_tens, small_machine }
 
 test "each period starts from a fresh load" {
   periods = periods_of([[60, 60, 50], [60]])
-  expect score(mix_of([(20, 4), (50, 2)]), fewest, periods) == Score { refused: 1, idle: 70 + 120 }
+  expect score(small_machine([9, 9]), mix_of([(20, 4), (50, 2)]), periods)
+    == Score { refused: 1, idle: 70 + 120 }
 }
 
 test "one refusal fewer is worth any amount of idle money" {
@@ -32,8 +31,8 @@ test "a replay agrees with the model" (
   demand: Demand,
 ) {
   mix = cassettes.map(((banknote, count)) => Fill { note: banknote.value, count })
-  rule = Rule { method, max_notes: spare_notes + 1 }
+  machine = Machine { ..small_machine([9; 4]), payout: Rule { method, max_notes: spare_notes + 1 } }
   periods = periods_of_tens(demand)
-  found = score(mix, rule, periods)
-  expect (found.refused, found.idle) == model_score(mix, rule, periods)
+  found = score(machine, mix, periods)
+  expect (found.refused, found.idle) == model_score(machine, mix, periods)
 }

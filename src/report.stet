@@ -49,7 +49,7 @@ fn comparison(machine: Machine, past: History, proposed: Mix) -> Text {
 }
 
 fn column(title: Str, machine: Machine, past: History, mix: Mix) -> List<Text> {
-  score = replay.score(mix, machine.payout, past.periods)
+  score = replay.score(machine, mix, past.periods)
   average_idle = Int(score.idle / past.periods.size)
   var cells: List<Text> = [title]
   cells.append(mix.map(fill_text))

@@ -25,15 +25,18 @@ pub fn small_machine(
 // Each pair is a note and how many of it a cassette holds.
 pub fn mix_of(fills: [(Int, Int)]) -> Mix { fills.map(((note, count)) => Fill { note, count }) }
 
-// Periods that follow each other, with one of these amounts asked for on each day.
-pub fn periods_of(amounts: [List<Int>]) -> List<Period> {
-  List.filled_by(amounts.size, number => Period {
+// Periods that follow each other, with one of these amounts asked for on each day, and any that are
+// left on the last day. As in a History, an empty one leaves a gap.
+pub fn periods_of(amounts: [List<Int>], refill_days: Int = 7) -> List<Period> {
+  periods = List.filled_by(amounts.size, number => Period {
     number,
     withdrawals: List.filled_by(amounts[number].size, i => Withdrawal {
-      day: i + 1,
+      day: min(i + 1, refill_days),
       amount: amounts[number][i],
     }),
   })
+
+  periods.filter(period => not period.withdrawals.is_empty())
 }
 
 type Tens = Int where 1 <= it <= 20
@@ -42,8 +45,8 @@ type Week = List<Tens> where it.size <= 7
 // For generated tests: up to three weeks of amounts, counted in tens.
 pub type Demand = List<Week> where it.size <= 3
 
-pub fn periods_of_tens(demand: Demand) -> List<Period> {
-  periods_of(demand.map(week => week.map(tens => tens * 10)))
+pub fn periods_of_tens(demand: Demand, refill_days: Int = 7) -> List<Period> {
+  periods_of(demand.map(week => week.map(tens => tens * 10)), refill_days)
 }
 
 type BundleSize = Int where 1 <= it <= 4

@@ -104,7 +104,7 @@ fn Search.ranked(edit self, orders: [Order]) -> List<Trial> {
   untried = different.filter(order => not @scores.has(order))
   scores = parallel.map(untried, order => {
     mix = pack(@machine, order) else panic("only orders that fit are tried")
-    replay.score(mix, @machine.payout, @periods)
+    replay.score(@machine, mix, @periods)
   })
 
   for i, order in untried { @scores[order] = scores[i] }

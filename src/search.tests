@@ -5,7 +5,7 @@ import ./samples { Demand, MachineSample, mix_of, periods_of, periods_of_tens, s
 
 fn score_of(machine: Machine, periods: [Period], order: Order) -> Score {
   mix = pack(machine, order) else panic("the order fits")
-  replay.score(mix, machine.payout, periods)
+  replay.score(machine, mix, periods)
 }
 
 fn busy_periods(seed: Int) -> List<Period> {
@@ -82,7 +82,7 @@ fn expect_local_best(machine: Machine, periods: [Period]) {
 
   current = machine.current else return
   if machine.fault(current) is not none { return }
-  now = replay.score(current, machine.payout, periods)
+  now = replay.score(machine, current, periods)
   expect not now.beats(score_of(machine, periods, best))
   if now == score_of(machine, periods, best) {
     held = machine.denominations.map(
@@ -120,7 +120,8 @@ test "nor does it with uneven bundles, a current mix or a low limit on notes" (
   sample: MachineSample,
   demand: Demand,
 ) {
-  expect_local_best(sample.machine(), periods_of_tens(demand))
+  machine = sample.machine()
+  expect_local_best(machine, periods_of_tens(demand, machine.refill_days))
 }
 
 test "nor when the current mix is any of the best few, which are the hardest to improve on" {

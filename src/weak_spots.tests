@@ -89,7 +89,7 @@ test "every refusal is counted once" (method: payout.Method, demand: Demand) {
   mix = mix_of([(20, 8), (50, 4)])
   periods = periods_of_tens(demand)
   expect on_schedule(machine, mix, periods).sum(spot => spot.times)
-    == model_score(mix, machine.payout, periods).0
+    == model_score(machine, mix, periods).0
 }
 
 type Interval = Int where 1 <= it <= 4
