@@ -5,7 +5,7 @@ import server/scenarios {
   write_file,
 }
 import ./model { model_best_score, model_is_valid, model_periods, model_score }
-import ./model_output { model_comparison, model_slip, model_tables, plain_lines }
+import ./model_output { model_comparison, model_coverage, model_slip, model_tables, plain_lines }
 import ./samples { Day, MachineSample, Visits, csv_header, date_after }
 
 const machines = `
@@ -225,7 +225,7 @@ type FewRows = Int where 1 <= it <= 4
 const first_date = "2028-02-24"
 
 // The model doesn't write these lines, which have tests of their own.
-const unmodeled = ["Warning:", "Tried ", "The current mix isn't valid:"]
+const unmodeled = ["Tried ", "The current mix isn't valid:"]
 
 test "each machine's report and slip show the same best mix, with the model's figures" (
   sites: Sites,
@@ -251,6 +251,7 @@ test "each machine's report and slip show the same best mix, with the model's fi
     interval = machine.refill_days.with_noun("day")
     reports.push("== Site {i} ==")
     reports.push("{days.size.with_noun("withdrawal")} from {span}, {interval} between refills")
+    reports.append(model_coverage(periods, machine.refill_days))
     reports.append(model_comparison(machine, mix, periods))
     if machine.current == mix { reports.push("Keep the current mix.") }
     reports.append(model_tables(machine, mix, periods, max_rows))

@@ -5,8 +5,25 @@ import ./machine { Fill, Machine, Mix }
 import ./payout { Rule }
 import ./samples { Visit }
 
+// The periods that, at each end, have a withdrawal on that day or adjoin a period that has some.
+pub fn model_whole_periods(periods: [Period], refill_days: Int) -> List<Period> {
+  periods.filter(period => {
+    days = period.withdrawals.map(withdrawal => withdrawal.day)
+    numbers = periods.map(other => other.number)
+    (days.has(1) or numbers.has(period.number - 1))
+      and (days.has(refill_days) or numbers.has(period.number + 1))
+  })
+}
+
+// The periods whose leftover cash is idle money.
+pub fn model_idle_periods(periods: [Period], refill_days: Int) -> List<Period> {
+  whole = model_whole_periods(periods, refill_days)
+  if whole.is_empty() { periods } else { whole }
+}
+
 // Returns the number of refusals and the idle cash.
 pub fn model_score(machine: Machine, mix: [Fill], periods: [Period]) -> (Int, i128) {
+  counted = model_idle_periods(periods, machine.refill_days)
   var refused = 0, idle = i128(0)
   for period in periods {
     var cassettes = copy mix
@@ -14,7 +31,7 @@ pub fn model_score(machine: Machine, mix: [Fill], periods: [Period]) -> (Int, i1
       if not pay(edit cassettes, machine.payout, withdrawal.amount) { refused += 1 }
     }
 
-    idle += cassettes.sum(fill => fill.note * fill.count)
+    if counted.has(period) { idle += cassettes.sum(fill => fill.note * fill.count) }
   }
 
   (refused, idle)

@@ -2,7 +2,7 @@
 // spacing to the tests that were worked out by hand.
 import ./history { Period }
 import ./machine { Fill, Machine, Mix }
-import ./model { model_failing_amounts, model_score }
+import ./model { model_failing_amounts, model_idle_periods, model_score, model_whole_periods }
 
 // The lines that aren't blank, with one space between words.
 pub fn plain_lines(text: Str) -> List<Text> {
@@ -34,6 +34,18 @@ pub fn model_slip(machine: Machine, mix: [Fill]) -> List<Text> {
   lines
 }
 
+// What follows the dates, unless every period is whole.
+pub fn model_coverage(periods: [Period], refill_days: Int) -> List<Text> {
+  whole = model_whole_periods(periods, refill_days)
+  if whole == periods { return [] }
+  if whole.is_empty() {
+    return ["Warning: the records cover no whole refill period, so the mix may be too small."]
+  }
+
+  share = "{numbers([whole.size])} of {numbers([periods.size])}"
+  ["Idle money counts only the whole refill periods: {share}."]
+}
+
 // The table that sets the proposed mix beside any current one.
 pub fn model_comparison(machine: Machine, proposed: Mix, periods: [Period]) -> List<Text> {
   var mixes: List<Mix> = [proposed], lines: List<Text> = ["Proposed"]
@@ -50,7 +62,8 @@ pub fn model_comparison(machine: Machine, proposed: Mix, periods: [Period]) -> L
 
   scores = mixes.map(mix => model_score(machine, mix, periods))
   loaded = mixes.map(mix => mix.sum(fill => fill.note * fill.count))
-  idle = scores.map(score => Int(score.1) / periods.size)
+  counted = model_idle_periods(periods, machine.refill_days)
+  idle = scores.map(score => Int(score.1) / counted.size)
   lines.push("Cash loaded {numbers(loaded)}")
   lines.push("Idle at refill, on average {numbers(idle)}")
   lines.push("Withdrawals refused {numbers(scores.map(score => score.0))}")

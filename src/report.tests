@@ -1,0 +1,40 @@
+import ./history { Request }
+import ./machine { Denomination }
+import ./model_output { plain_lines }
+import ./plan
+import ./samples { date_after, mix_of, small_machine }
+
+// Each pair is a number of days after a refill, and an amount.
+fn report_on(machine: Machine, visits: [(Int, Int)]) -> List<Text> {
+  refill = "2026-03-02"
+  requests =
+    visits.map(((day, amount)) => Request { at: date_after(refill, day).start_of_day(), amount })
+  past = History(requests, machine.refill_days, date_after(refill, 0))
+  plain_lines(describe(machine, past, plan.propose(machine, past.periods), max_amounts: 5))
+}
+
+type Interval = Int where 1 <= it <= 5
+type Count = Int where 1 <= it <= 3
+type Spare = Int where 0 <= it <= 9
+
+// This uses no model. Customers take a bundle of tens a day, so each refill finds the same cash.
+test "a steady machine has the same idle money, wherever its records begin and end" (
+  refill_days: Interval,
+  whole_periods: Count,
+  before: Spare,
+  after: Spare,
+  has_stray_date: Bool,
+) {
+  days = before + whole_periods * refill_days + after
+  var visits = List.filled_by(days, i => (i - before, 100))
+  if has_stray_date { visits.push((-365, 100)) }
+
+  machine = Machine {
+    ..small_machine([60]),
+    denominations: [Denomination { note: 10, bundle: 10 }],
+    refill_days,
+    current: mix_of([(10, 60)]),
+  }
+
+  expect report_on(machine, visits).has("Idle at refill, on average {600 - 100 * refill_days} 0")
+}
