@@ -1,19 +1,17 @@
 # Notes
 
-## Open questions
-- **Should a partly covered period count toward idle money?** It counts like a whole one, so the
-  average that's shown is too high: a week that leaves 0 of 7,000, followed by one more withdrawal,
-  shows 3,450. The alternative is to average whole periods only, which a short history may not have.
-
 ## Rules that must always hold
 1. A customer gets exactly the amount they asked for, or nothing.
 2. A payout uses only notes that are still in the machine.
 3. Every cassette is packed with whole bundles, and no more than it can hold.
 4. A machine is never loaded with more cash than it's insured for.
-5. The proposed mix never refuses more of the past withdrawals than a valid current mix does.
+5. The proposed mix never refuses more of the past withdrawals, in all periods, than a valid current
+   mix does.
 6. A payout keeps to the machine's limit on notes, and nobody is refused whom its rule can pay.
 7. Each past withdrawal at a listed machine is replayed once, in order, in its own refill period.
 8. A packing slip shows the same mix as the machine's report.
+9. Where the records have a whole period, a partly covered one never counts toward idle money, either
+   in the report or in choosing the mix.
 
 ## Other rules
 - The bank's machines pay by one of two rules, each with a limit on the notes in one payout: largest
@@ -30,10 +28,11 @@
 - A customer who is refused doesn't try another amount.
 - Cassettes with the same note act as one.
 - When two payouts have equally few notes, the one with more of the larger notes is used.
-- A period with no withdrawals is left out, as a gap in the records. One that's only partly covered
-  counts like a whole one. The average idle money is rounded down.
-- The report warns if no period is whole. A period is whole if, at each end, it has a withdrawal on
-  that day or adjoins a period that has some.
+- A period with no withdrawals is left out, as a gap in the records.
+- A period is whole if, at each end, it has a withdrawal on that day or adjoins a period that has
+  some. If none is whole, they all count toward idle money, and the report warns.
+- The average idle money is rounded down. Mixes are compared by the exact figure, so one may replace
+  another that shows the same average.
 - A valid current mix is kept unless another is strictly better. One that isn't valid is shown with
   the reason, and is replaced even by a mix that refuses more.
 - A cassette may be left empty. Packing tries each cassette's current note first, but changing a

@@ -42,6 +42,14 @@ The report begins:
 printed after the reports. The exit code is 2 for bad input, 3 if output couldn't be written, and
 141 if its reader went away, as with `| head`, which ends the run before any slips are saved.
 
+Idle money is the cash that's left when a refill comes. It counts only whole refill periods, and if
+that leaves some out, a line after the dates says so:
+
+    Idle money counts only the whole refill periods: 4 of 5.
+
+The second number is the periods that have withdrawals. All of them are replayed, and all their
+refusals count, so a busy partial period can still set the load.
+
 ## Input
 Money is in whole units of one currency. The first file is a JSON list of machines, like
 [examples/machines.json](examples/machines.json):
@@ -86,7 +94,9 @@ Proved for every input, in any run that finishes without a panic:
   amount, on the right day of the right period. They're in order of time, and a tie keeps the order
   in which they were read.
 - **Scores.** A mix's refusals and idle money are those of serving every customer in turn, from a
-  fresh load in each period. The cash falls by what was asked for, less what was refused.
+  fresh load in each period. The cash falls by what was asked for, less what was refused. Refusals
+  count in every period. Idle money counts in just those that were found to be whole, or in all if
+  none was. Finding them is only tested.
 - **The current mix.** The proposed mix never refuses more withdrawals than a valid current mix
   does. It only differs from one if it refuses fewer, or as many with less idle money.
 - **Packing.** A proposed mix is whole bundles of the listed notes, within each cassette's capacity
@@ -98,6 +108,7 @@ Proved for every input, in any run that finishes without a panic:
 Only tested, against a [slow model](src/model.tests) on small generated inputs:
 - That each row of the withdrawals file reaches its own machine, with its date, time and amount, and
   is split by that machine's refills.
+- Which periods are whole, what the report says about that, and the average over them.
 - That the search finds the best mix when it tries every possibility. The proofs would allow any
   valid mix that's no worse than the current one, and an empty machine if there's no current one.
 - The tables of failing amounts, on schedule and after a missed refill.
@@ -106,8 +117,8 @@ Only tested, against a [slow model](src/model.tests) on small generated inputs:
 Only tested, on generated inputs with no model:
 - That an amount is never misread, whatever marks its thousands and cents.
 - That one bundle more or fewer doesn't improve on the local search, or on a current mix it keeps.
-- That a short history gets its warning, and that a steady machine that misses a refill runs dry on
-  the same day wherever its records stop.
+- That wherever a steady machine's records begin and end, it shows the same idle money, and runs dry
+  on the same day if it misses a refill.
 
 Only tested, on fixed cases:
 - That the local search refuses as few as trying every mix does.

@@ -143,13 +143,27 @@ pub fn has_next(periods: [Period], i: Size) -> Bool {
 
 pub fn Period.last_day(self) -> Int { @withdrawals[@withdrawals.size - 1].day }
 
-// Whether the records run unbroken from some refill to the next.
-pub fn History.covers_a_period(self, refill_days: RefillDays) -> Bool {
-  for i, period in @periods {
-    has_start = period.withdrawals[0].day == 1 or (i > 0 and has_next(@periods, i - 1))
-    has_end = period.last_day() == refill_days or has_next(@periods, i)
-    if has_start and has_end { return true }
+// Whether the records run unbroken from the refill before the period at `i` to the one after it.
+fn is_whole(periods: [Period], i: Size, refill_days: RefillDays) -> Bool {
+  has_start = periods[i].withdrawals[0].day == 1 or (i > 0 and has_next(periods, i - 1))
+  has_end = periods[i].last_day() == refill_days or has_next(periods, i)
+  has_start and has_end
+}
+
+pub fn whole_count(periods: [Period], refill_days: RefillDays) -> Size {
+  List.filled_by(periods.size, i => is_whole(periods, i, refill_days)).count(whole => whole)
+}
+
+// For each period, whether the cash that's left at its end counts as idle money. Customers whom the
+// records miss would have taken some of it, so only whole periods count, unless there are none.
+pub fn counts_toward_idle(periods: [Period], refill_days: RefillDays) -> List<Bool> {
+  claim result.size == periods.size
+  claim every i in 0..periods.size {
+    result[i]
+      == (is_whole(periods, i, refill_days)
+        or every other in 0..periods.size { not is_whole(periods, other, refill_days) })
   }
 
-  false
+  none_is_whole = whole_count(periods, refill_days) == 0
+  List.filled_by(periods.size, i => none_is_whole or is_whole(periods, i, refill_days))
 }

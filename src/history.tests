@@ -89,7 +89,7 @@ test "a file's rows end up in the periods that the calendar puts them in" (
   // A period is whole if it has withdrawals, and the records reach both of its ends with no empty
   // period on the way.
   refills = List.filled_by(24, i => (refill_day else days[0]) + (i - 12) * refill_days)
-  expect past.covers_a_period(refill_days) == refills.any(opening => {
+  expect whole_count(past.periods, refill_days) == refills.count(opening => {
     closing = opening + refill_days - 1
     days.any(day => opening <= day <= closing)
       and days.any(day => opening - refill_days <= day <= opening)

@@ -1,6 +1,6 @@
 // Chooses between what the search found and the current mix. The promises about a proposal are
 // proved here, and hold however good or bad the search is.
-import ./history { Period }
+import ./history { Period, counts_toward_idle }
 import ./machine { Machine, Mix }
 import ./packing
 import ./payout { Pile, Rule }
@@ -10,9 +10,17 @@ import ./stock { Stock }
 
 pub data Proposal { mix: Mix, effort: search.Effort }
 
-spec fn serves_better(load: [Pile], other: [Pile], rule: Rule, periods: [Period]) -> Bool {
+spec fn serves_better(
+  load: [Pile],
+  other: [Pile],
+  rule: Rule,
+  periods: [Period],
+  counted: [Bool],
+) -> Bool {
   spared = refusal_count(other, rule, periods) - refusal_count(load, rule, periods)
-  spared > 0 or (spared == 0 and idle_cash(load, rule, periods) < idle_cash(other, rule, periods))
+  spared > 0
+    or (spared == 0
+      and idle_cash(load, rule, periods, counted) < idle_cash(other, rule, periods, counted))
 }
 
 pub fn propose(machine: Machine, periods: [Period]) -> Proposal {
@@ -24,7 +32,13 @@ pub fn propose(machine: Machine, periods: [Period]) -> Proposal {
   // A valid current mix is only replaced by one that refuses fewer customers, or as many with less
   // idle cash. This doesn't rely on `score` or `beats`.
   claim if machine.current is some(now) and machine.allows(now) and result.mix != now {
-    serves_better(Stock(result.mix).piles, Stock(now).piles, machine.payout, periods)
+    serves_better(
+      Stock(result.mix).piles,
+      Stock(now).piles,
+      machine.payout,
+      periods,
+      counts_toward_idle(periods, machine.refill_days),
+    )
   }
 
   outcome = search.best_order(machine, periods)

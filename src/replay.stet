@@ -1,10 +1,10 @@
 // Replays past withdrawals against a mix. Each refill swaps the cassettes for freshly packed ones.
-import ./history { Period, Withdrawal }
+import ./history { Period, Withdrawal, counts_toward_idle }
 import ./machine { Fill, Machine }
 import ./payout { Pile, Rule, worth }
 import ./stock { Stock }
 
-// `idle` is the cash that's left at the end of each period, added up over all of them.
+// `idle` is the cash that's left at the end of each period that counts toward it, added up.
 pub data Score { refused: Int, idle: i128 }
 
 // Fewer refusals win, and less idle money only breaks a tie.
@@ -31,9 +31,11 @@ pub spec fn refusal_count(load: [Pile], rule: Rule, periods: [Period]) -> Int {
   periods.sum(period => refusals(load, rule, period.withdrawals).size)
 }
 
-// The cash that's left at the ends of those periods.
-pub spec fn idle_cash(load: [Pile], rule: Rule, periods: [Period]) -> Int {
-  periods.sum(period => worth(left_after(load, rule, period.withdrawals)))
+// The cash that's left at the ends of those periods that are marked in `counted`.
+pub spec fn idle_cash(load: [Pile], rule: Rule, periods: [Period], counted: [Bool]) -> Int {
+  range_list(0, periods.size).sum(i => {
+    if counted.get(i) == true { worth(left_after(load, rule, periods[i].withdrawals)) } else { 0 }
+  })
 }
 
 // No cash appears or vanishes: a load falls by what was asked for, less what was refused. So a
@@ -51,17 +53,23 @@ pub proof fn cash_is_accounted_for(load: [Pile], rule: Rule, withdrawals: [Withd
 
 pub fn score(machine: Machine, mix: [Fill], periods: [Period]) -> Score {
   claim result.refused == refusal_count(Stock(mix).piles, machine.payout, periods)
-  claim result.idle == idle_cash(Stock(mix).piles, machine.payout, periods)
+  claim result.idle == idle_cash(
+    Stock(mix).piles,
+    machine.payout,
+    periods,
+    counts_toward_idle(periods, machine.refill_days),
+  )
 
   full = Stock(mix)
+  counted = counts_toward_idle(periods, machine.refill_days)
   var total = Score { refused: 0, idle: 0 }
   for at, period in periods {
     invariant total.refused == refusal_count(full.piles, machine.payout, periods[..at])
-    invariant total.idle == idle_cash(full.piles, machine.payout, periods[..at])
+    invariant total.idle == idle_cash(full.piles, machine.payout, periods[..at], counted)
 
     var stock = copy full
     total.refused += serve(edit stock, machine.payout, period.withdrawals, (_, _) => {})
-    total.idle += stock.value()
+    if counted[at] { total.idle += stock.value() }
   }
 
   total

@@ -2,9 +2,9 @@ import ./model { model_score }
 import ./samples { Demand, mix_of, periods_of, periods_of_tens, small_machine }
 
 test "each period starts from a fresh load" {
-  periods = periods_of([[60, 60, 50], [60]])
-  expect score(small_machine([9, 9]), mix_of([(20, 4), (50, 2)]), periods)
-    == Score { refused: 1, idle: 70 + 120 }
+  daily = Machine { ..small_machine([9, 9]), refill_days: 1 }
+  periods = periods_of([[60, 60, 50], [60]], daily.refill_days)
+  expect score(daily, mix_of([(20, 4), (50, 2)]), periods) == Score { refused: 1, idle: 70 + 120 }
 }
 
 test "one refusal fewer is worth any amount of idle money" {

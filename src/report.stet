@@ -1,6 +1,6 @@
 // The report that the planner reads about one machine.
 import unicode
-import ./history { History }
+import ./history { History, counts_toward_idle, whole_count }
 import ./machine { Fault, Fill, Machine, Mix, total_value }
 import ./plan { Proposal }
 import ./replay
@@ -29,8 +29,12 @@ fn heading(machine: Machine, past: History) -> Text {
   interval = machine.refill_days.with_noun("day")
   var text = "== {machine.name} ==\n"
   text.add("{withdrawals} from {past.first} to {past.last}, {interval} between refills\n")
-  if not past.covers_a_period(machine.refill_days) {
+  whole = whole_count(past.periods, machine.refill_days)
+  if whole == 0 {
     text.add("Warning: the records cover no whole refill period, so the mix may be too small.\n")
+  } else if whole < past.periods.size {
+    share = "{whole.with_commas()} of {past.periods.size.with_commas()}"
+    text.add("Idle money counts only the whole refill periods: {share}.\n")
   }
 
   text
@@ -50,7 +54,8 @@ fn comparison(machine: Machine, past: History, proposed: Mix) -> Text {
 
 fn column(title: Str, machine: Machine, past: History, mix: Mix) -> List<Text> {
   score = replay.score(machine, mix, past.periods)
-  average_idle = Int(score.idle / past.periods.size)
+  counted = counts_toward_idle(past.periods, machine.refill_days).count(counts => counts)
+  average_idle = Int(score.idle / counted)
   var cells: List<Text> = [title]
   cells.append(mix.map(fill_text))
   cells.append([total_value(mix), average_idle, score.refused].map(number => number.with_commas()))
