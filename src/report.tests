@@ -38,3 +38,10 @@ test "a steady machine has the same idle money, wherever its records begin and e
 
   expect report_on(machine, visits).has("Idle at refill, on average {600 - 100 * refill_days} 0")
 }
+
+test "both counts of periods have commas for thousands" {
+  machine = Machine { ..small_machine([10]), refill_days: 2 }
+  visits = List.filled_by(2401, day => (day, 20))
+  expect report_on(machine, visits)[2]
+    == "Idle money counts only the whole refill periods: 1,200 of 1,201."
+}
