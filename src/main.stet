@@ -24,6 +24,16 @@ Options is cli.Cli { machines as "MACHINES", withdrawals as "WITHDRAWALS" }
 // Each holds the message for the user.
 type Failure = bad_input(Text) | write_failed(Text)
 
+// This leads to wherever the output is going.
+fn output_path() -> Path { "/dev/stdout" }
+
+// The reports are never replaced: a file is only saved once it's known not to be the output.
+claim before io.save_or_print(file, _) {
+  if file is some(path) { last io.is_same_file(path, output_path()) returned false }
+}
+
+claim never uses files except [files.read, io.save_or_print]
+
 fn read_machines(file: cli.File) -> List<Machine> {
   text = io.read(file.path()) catch e { fail Failure.bad_input("{e.unquoted()}") }
   parse_fleet(text) catch e { fail Failure.bad_input("{file.text()}: {e}") }
@@ -85,6 +95,9 @@ fn run(options: Options) {
       and described == machine
       and shown.mix == mix
   }
+
+  // It only succeeds if the slips were written, and no report failed to print.
+  claim if succeeds { io.save_or_print returned _ and io.with_stdout never failed }
 
   fleet = read_machines(options.machines)
   histories = read_histories(options.withdrawals, fleet)
