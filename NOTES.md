@@ -12,6 +12,7 @@
 8. A packing slip shows the same mix as the machine's report.
 9. Where the records have a whole period, a partly covered one never counts toward idle money, either
    in the report or in choosing the mix.
+10. A run that exits 0 has lost neither its reports nor its slips.
 
 ## Other rules
 - The bank's machines pay by one of two rules, each with a limit on the notes in one payout: largest

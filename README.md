@@ -39,8 +39,12 @@ The report begins:
 
 "From day" is the soonest that an amount was refused after any refill, whose own day is day 1.
 `--amounts` sets the length of those tables, and is 5 by default. Without `--slips`, the slips are
-printed after the reports. The exit code is 2 for bad input, 3 if output couldn't be written, and
-141 if its reader went away, as with `| head`, which ends the run before any slips are saved.
+printed after the reports. The same happens if it names the file that the output is going to, by any
+name, as in `--slips plan.txt > plan.txt`. The command finds that file through /dev/stdout and can't
+see past a pipe, so don't give one file to both `--slips` and `| tee`.
+
+The exit code is 2 for bad input, 3 if output couldn't be written, and 141 if its reader went away,
+as with `| head`, which ends the run before any slips are saved.
 
 Idle money is the cash that's left when a refill comes. It counts only whole refill periods, and if
 that leaves some out, a line after the dates says so:
@@ -104,6 +108,8 @@ Proved for every input, in any run that finishes without a panic:
   down only if no valid mix holds them.
 - **Slips.** A slip is only made from a valid mix, and from the same machine and mix as its report.
   The proof stops at what the two are given, and doesn't cover their text.
+- **Output.** A file is only saved just after the system has said that it isn't the one that the
+  output is going to. Planning only succeeds if no printing failed and the slips were written.
 
 Only tested, against a [slow model](src/model.tests) on small generated inputs:
 - That each row of the withdrawals file reaches its own machine, with its date, time and amount, and
@@ -123,6 +129,7 @@ Only tested, on generated inputs with no model:
 Only tested, on fixed cases:
 - That the local search refuses as few as trying every mix does.
 - The layout of reports and slips, the count of mixes tried and the error messages.
+- That the output's file is recognized by its other names, and gets the reports and then the slips.
 - That saved slips are never half written, and never replace an input.
 
 The ranges of the numbers in the files are checked as they're read. That the program finishes, and

@@ -80,6 +80,13 @@ fn check_slips_file(options: Options) {
   }
 }
 
+// Returns none if the slips should be printed. That includes when `--slips` names the file that the
+// output is going to, since saving there would replace the reports.
+fn slips_destination(options: Options) -> Path? {
+  slips = try options.slips
+  if io.is_same_file(slips.path(), output_path()) { none } else { slips.path() }
+}
+
 fn run(options: Options) {
   // A report shows what was proposed for its own machine and history.
   claim before report.describe(machine, past, shown, _) {
@@ -111,7 +118,7 @@ fn run(options: Options) {
     slips.push(slip.write(machine, proposal.mix))
   }
 
-  io.save_or_print(options.slips?.path(), add => add(slips.join("\n\n"))) catch e {
+  io.save_or_print(slips_destination(options), add => add(slips.join("\n\n"))) catch e {
     fail Failure.write_failed("the slips weren't written: {e.unquoted()}")
   }
 }
