@@ -82,8 +82,8 @@ It tries every mix if that takes only a second or two. Otherwise it improves on 
 ones and on a valid current mix, moving bundles for as long as that helps, and the report says so.
 That can miss the best mix, as it did for 1 of 123 generated machines that needed it.
 
-On four cores, a year at a busy four-cassette machine (100,000 withdrawals) takes under ten seconds,
-and a million withdrawals at one machine take up to a minute. Twelve cassettes can take minutes, if
+On four cores, a year at a busy four-cassette machine (100,000 withdrawals) takes about ten seconds,
+and a million withdrawals at one machine take a minute or two. Twelve cassettes can take minutes, if
 their sizes differ or there are a dozen notes to choose from.
 
 ## What's proved, and what's tested
@@ -108,8 +108,8 @@ Proved for every input, in any run that finishes without a panic:
   down only if no valid mix holds them.
 - **Slips.** A slip is only made from a valid mix, and from the same machine and mix as its report.
   The proof stops at what the two are given, and doesn't cover their text.
-- **Output.** A file is only saved just after the system has said that it isn't the one that the
-  output is going to. Planning only succeeds if no printing failed and the slips were written.
+- **Output.** A file is only saved after the system has said that it isn't the one that the output
+  is going to. Planning only succeeds if no printing failed and the slips were written.
 
 Only tested, against a [slow model](src/model.tests) on small generated inputs:
 - That each row of the withdrawals file reaches its own machine, with its date, time and amount, and
@@ -128,7 +128,7 @@ Only tested, on generated inputs with no model:
 
 Only tested, on fixed cases:
 - That the local search refuses as few as trying every mix does.
-- The layout of reports and slips, the count of mixes tried and the error messages.
+- The layout of reports and slips, the count of mixes tried, the error messages and the exit codes.
 - That the output's file is recognized by its other names, and gets the reports and then the slips.
 - That saved slips are never half written, and never replace an input.
 
