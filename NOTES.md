@@ -13,13 +13,31 @@
 9. Where the records have a whole period, a partly covered one never counts toward idle money, either
    in the report or in choosing the mix.
 10. A run that exits 0 has lost neither its reports nor its slips.
+11. A margin never costs a past customer. With one, the proposed mix never refuses more past
+    withdrawals than the mix proposed without one, even where not every mix is tried.
+12. A given mix shows the same withdrawals refused and the same idle money at every margin, and with
+    none.
+13. A mix's room is at least the margin just when it refuses no extra customer.
 
 ## Other rules
 - The bank's machines pay by one of two rules, each with a limit on the notes in one payout: largest
   note first, or fewest notes.
-- Idle money is the cash still in the machine when the next refill comes. It only breaks ties: one
-  refusal fewer is worth any amount of it.
-- A mix has no safety margin, so a week that's busier than any in the history may see refusals.
+- Idle money is the cash that the past customers leave in the machine when the next refill comes.
+- Mixes are ranked by past withdrawals refused, then by extra customers refused, and then by idle
+  money. One refusal fewer is worth any amount of what comes after it.
+- A mix has no safety margin unless one is asked for, so a week that's busier than any in the history
+  may see refusals.
+- A margin is a whole number from 0 to 100, and a machine's own outranks `--margin`. 0 is a margin
+  too. Anything else is an error, even `"margin": null`.
+- A margin of P adds extra customers to each period, whole or not. Of its n withdrawals whose amounts
+  the listed notes could make within the limit on notes, the first n × P / 100, rounded up, come again
+  after its last customer, on that day. An amount counts if any combination makes it, even one that
+  largest note first would miss.
+- Extra customers count only in their own rows and their own table. There, the customers who came
+  before one in its period include the past ones.
+- A mix's room is the largest margin, up to 100, at which it refuses no extra customer.
+- A margin doesn't change whether every mix is tried. The count of mixes includes those that were
+  tried for the plan with no margin, each once.
 - On a large machine the search may miss the best mix, so long as the report says that it didn't try
   every possibility.
 - A machine may have up to 12 cassettes, and that many may be slow. The bank's have four or five.
