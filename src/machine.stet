@@ -15,6 +15,9 @@ pub type Mix = List<Fill>
 
 pub type RefillDays = Int where 1 <= it <= 1_000_000
 
+// How many more customers to plan for, in percent.
+pub type Margin = Int where 0 <= it <= 100
+
 type Name = Text
   where not it.is_blank() and it == it.trim(), "can't be blank, or begin or end with a space",
     not it.char_list().any(c => c.is_unsafe_to_print()), "can't have control characters"

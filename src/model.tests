@@ -78,6 +78,29 @@ fn shortest(cassettes: [Fill], amount: Int) -> List<Int> {
   exact.min_by(way => (way.size, way.map(note => -note).sorted())) else []
 }
 
+// A period's extra customers.
+pub fn model_extras(machine: Machine, period: Period, margin: Int) -> List<Withdrawal> {
+  // Every total of up to `max_notes` notes.
+  var totals = Set<Int>.of([0])
+  for _ in 0..machine.payout.max_notes {
+    for total in totals.keys() {
+      for supplied in machine.denominations { totals.add(total + supplied.note) }
+    }
+  }
+
+  remaining = period.withdrawals.filter(withdrawal => totals.has(withdrawal.amount))
+  days = period.withdrawals.map(withdrawal => withdrawal.day)
+  var extras = List<Withdrawal>()
+  while extras.size * 100 < remaining.size * margin {
+    extras.push(Withdrawal {
+      day: days.max() else panic("a period isn't empty"),
+      amount: remaining[extras.size].amount,
+    })
+  }
+
+  extras
+}
+
 pub fn model_is_valid(machine: Machine, mix: [Fill]) -> Bool {
   for cassette, fill in mix {
     if fill.count > 0 and not every_fill(machine, cassette).has(fill) { return false }

@@ -1,0 +1,44 @@
+import ./model { model_extras, model_periods }
+import ./samples { Day, MachineSample, Visits, periods_of, small_machine }
+
+fn extra_amounts(machine: Machine, amounts: [List<Int>], margin: Margin) -> List<List<Int>> {
+  extra_customers(machine, periods_of(amounts), margin)
+    .map(extras => extras.map(extra => Int(extra.amount)))
+}
+
+test "each period's share is rounded up by itself" {
+  machine = small_machine([10])
+  weeks: List<List<Int>> = [[10, 20, 30, 40, 50], [60]]
+  expect extra_amounts(machine, weeks, 0) == [[], []]
+  expect extra_amounts(machine, weeks, 20) == [[10], [60]]
+  expect extra_amounts(machine, weeks, 21) == [[10, 20], [60]]
+  expect extra_amounts(machine, weeks, 100) == weeks
+}
+
+test "an amount is left out only if no combination of the listed notes makes it" {
+  var machine = small_machine([1])
+  machine.denominations = machine.denominations.filter(supplied => supplied.note != 10)
+  machine.payout = Rule { method: each(payout.Method.all), max_notes: 3 }
+
+  // Eighty takes four twenties. Largest first would miss sixty, and one cassette can't hold
+  // seventy.
+  expect extra_amounts(machine, [[30, 80, 60, 200, 150, 70], [25]], 100) == [[60, 150, 70], []]
+  expect extra_amounts(machine, [[30, 80, 60, 200, 150, 70]], 33) == [[60]]
+}
+
+test "extra customers come on the last customer's day, even if that one is left out" {
+  expect extra_customers(small_machine([10]), periods_of([[20, 50, 25]]), 50)
+    == [[Withdrawal { day: 3, amount: 20 }]]
+}
+
+test "the extra customers are the model's" (
+  sample: MachineSample,
+  visits: Visits,
+  refill_day: Day,
+  margin: Margin,
+) {
+  machine = sample.machine()
+  periods = model_periods(visits, machine.refill_days, refill_day)
+  expect extra_customers(machine, periods, margin)
+    == periods.map(period => model_extras(machine, period, margin))
+}
