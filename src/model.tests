@@ -101,6 +101,19 @@ pub fn model_extras(machine: Machine, period: Period, margin: Int) -> List<Withd
   extras
 }
 
+pub fn model_extras_refused(machine: Machine, mix: [Fill], periods: [Period], margin: Int) -> Int {
+  var refused = 0
+  for period in periods {
+    var cassettes = copy mix
+    for past in period.withdrawals { _ = pay(edit cassettes, machine.payout, past.amount) }
+    for extra in model_extras(machine, period, margin) {
+      if not pay(edit cassettes, machine.payout, extra.amount) { refused += 1 }
+    }
+  }
+
+  refused
+}
+
 pub fn model_is_valid(machine: Machine, mix: [Fill]) -> Bool {
   for cassette, fill in mix {
     if fill.count > 0 and not every_fill(machine, cassette).has(fill) { return false }

@@ -4,12 +4,15 @@ import ./machine { Fill, Machine }
 import ./payout { Pile, Rule, worth }
 import ./stock { Stock }
 
-// `idle` is the cash that's left at the end of each period that counts toward it, added up.
-pub data Score { refused: Int, idle: i128 }
+// `refused` counts past withdrawals, and `idle` is the cash that they leave at the end of each
+// period that counts toward it, added up.
+pub data Score { refused: Int, extras_refused: Int = 0, idle: i128 }
 
-// Fewer refusals win, and less idle money only breaks a tie.
+// Past customers come first and then the extra ones. Less idle money only breaks a tie.
 pub fn Score.beats(self, other: Score) -> Bool {
-  @refused < other.refused or (@refused == other.refused and @idle < other.idle)
+  if @refused != other.refused { return @refused < other.refused }
+  if @extras_refused != other.extras_refused { return @extras_refused < other.extras_refused }
+  @idle < other.idle
 }
 
 // What's left of one load once these customers have come, in order.
@@ -51,7 +54,13 @@ pub proof fn cash_is_accounted_for(load: [Pile], rule: Rule, withdrawals: [Withd
   }
 }
 
-pub fn score(machine: Machine, mix: [Fill], periods: [Period]) -> Score {
+// `extras` has each period's extra customers, and is empty if there's no margin.
+pub fn score(
+  machine: Machine,
+  mix: [Fill],
+  periods: [Period],
+  extras: [List<Withdrawal>] = [],
+) -> Score {
   claim result.refused == refusal_count(Stock(mix).piles, machine.payout, periods)
   claim result.idle == idle_cash(
     Stock(mix).piles,
@@ -70,6 +79,9 @@ pub fn score(machine: Machine, mix: [Fill], periods: [Period]) -> Score {
     var stock = copy full
     total.refused += serve(edit stock, machine.payout, period.withdrawals, (_, _) => {})
     if counted[at] { total.idle += stock.value() }
+    if extras.get(at) is some(customers) {
+      total.extras_refused += serve(edit stock, machine.payout, customers, (_, _) => {})
+    }
   }
 
   total
