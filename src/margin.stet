@@ -1,8 +1,10 @@
-// A safety margin: the extra customers that it adds to each period.
+// A safety margin: the extra customers that it adds to each period, and how many a mix has room
+// for.
 import ./cash { Amount }
 import ./history { Period, Withdrawal }
 import ./machine { Fill, Machine, Margin }
 import ./payout { Rule }
+import ./replay { serve, serve_until_refusal }
 import ./stock { Stock }
 
 // Returns a list for each period, of those who come after its last customer.
@@ -15,6 +17,21 @@ pub fn extra_customers(
     everyone = repeat_customers(machine, period)
     copy everyone[..(everyone.size * margin).ceil_div(100)]
   })
+}
+
+// The largest margin at which this mix refuses no extra customer. A larger margin only adds people
+// to the end of the queue, so each period's first refusal settles it.
+pub fn room(machine: Machine, mix: [Fill], periods: [Period]) -> Margin {
+  var largest: Margin = 100
+  for period in periods {
+    var stock = Stock(mix)
+    _ = serve(edit stock, machine.payout, period.withdrawals, (_, _) => {})
+    everyone = repeat_customers(machine, period)
+    paid = serve_until_refusal(edit stock, machine.payout, everyone)
+    if paid < everyone.size { largest = min(largest, paid * 100 / everyone.size) }
+  }
+
+  largest
 }
 
 // All who may come again. An amount that no mix could pay says nothing about a mix's room.

@@ -1,5 +1,5 @@
-import ./model { model_extras, model_periods }
-import ./samples { Day, MachineSample, Visits, periods_of, small_machine }
+import ./model { model_extras, model_extras_refused, model_periods, model_room }
+import ./samples { Day, MachineSample, Visits, mix_of, periods_of, small_machine }
 
 fn extra_amounts(machine: Machine, amounts: [List<Int>], margin: Margin) -> List<List<Int>> {
   extra_customers(machine, periods_of(amounts), margin)
@@ -41,4 +41,31 @@ test "the extra customers are the model's" (
   periods = model_periods(visits, machine.refill_days, refill_day)
   expect extra_customers(machine, periods, margin)
     == periods.map(period => model_extras(machine, period, margin))
+}
+
+test "the tightest period sets the room, which is rounded down" {
+  periods = periods_of([[20], [20, 20, 20], [25]])
+  rooms =
+    [2, 3, 4, 5, 6, 7].map(count => Int(room(small_machine([9]), mix_of([(20, count)]), periods)))
+  expect rooms == [0, 0, 33, 66, 100, 100]
+}
+
+test "the room ends at the first refusal, even if those after it would be paid" {
+  expect room(small_machine([9]), mix_of([(20, 9)]), periods_of([[20, 10, 20, 20]])) == 25
+}
+
+type Count = Int where 0 <= it <= 12
+
+test "a mix's room is the model's, and covers a margin just when no extra customer is refused" (
+  sample: MachineSample,
+  counts: [Count; 3],
+  visits: Visits,
+  margin: Margin,
+) {
+  machine = sample.machine()
+  mix = mix_of([(20, counts[0]), (50, counts[1]), (10, counts[2])])
+  periods = model_periods(visits, machine.refill_days, refill_day: 0)
+  found = room(machine, mix, periods)
+  expect found == model_room(machine, mix, periods)
+  expect (found >= margin) == (model_extras_refused(machine, mix, periods, margin) == 0)
 }

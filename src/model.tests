@@ -114,6 +114,14 @@ pub fn model_extras_refused(machine: Machine, mix: [Fill], periods: [Period], ma
   refused
 }
 
+pub fn model_room(machine: Machine, mix: [Fill], periods: [Period]) -> Int {
+  for margin in reverse 1..101 {
+    if model_extras_refused(machine, mix, periods, margin) == 0 { return margin }
+  }
+
+  0
+}
+
 pub fn model_is_valid(machine: Machine, mix: [Fill]) -> Bool {
   for cassette, fill in mix {
     if fill.count > 0 and not every_fill(machine, cassette).has(fill) { return false }

@@ -111,3 +111,12 @@ pub fn serve(
 
   refused
 }
+
+// Stops at the first customer who is refused. Returns the number who were paid.
+pub fn serve_until_refusal(edit stock: Stock, rule: Rule, withdrawals: [Withdrawal]) -> Size {
+  for customer, withdrawal in withdrawals {
+    if not stock.pay(rule, withdrawal.amount) { return customer }
+  }
+
+  withdrawals.size
+}
