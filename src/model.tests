@@ -224,6 +224,36 @@ pub fn model_failing_amounts(
     }
   }
 
+  rows_of(failures)
+}
+
+// The same rows for the extra customers, who queue behind the past ones.
+pub fn model_failing_extras(
+  machine: Machine,
+  mix: [Fill],
+  periods: [Period],
+  margin: Int,
+) -> List<List<Int>> {
+  var failures = List<Failure>()
+  for period in periods {
+    var cassettes = copy mix
+    for customer, withdrawal in period.withdrawals + model_extras(machine, period, margin) {
+      is_paid = pay(edit cassettes, machine.payout, withdrawal.amount)
+      if is_paid or customer < period.withdrawals.size { continue }
+      failures.push(Failure {
+        amount: withdrawal.amount,
+        period: period.number,
+        day: withdrawal.day,
+        customer,
+        cash: cassettes.sum(fill => fill.note * fill.count),
+      })
+    }
+  }
+
+  rows_of(failures)
+}
+
+fn rows_of(failures: [Failure]) -> List<List<Int>> {
   var rows = List<List<Int>>()
   for first in failures.sorted_by(one => (one.day, one.customer, one.amount, one.period)) {
     if rows.any(row => row[0] == first.amount) { continue }

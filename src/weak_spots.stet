@@ -23,6 +23,31 @@ pub fn on_schedule(machine: Machine, mix: [Fill], periods: [Period]) -> List<Wea
   tally.soonest_first()
 }
 
+// What fails among each period's extra customers, who come after all of its past ones.
+pub fn among_extras(
+  machine: Machine,
+  mix: [Fill],
+  periods: [Period],
+  extras: [List<Withdrawal>],
+) -> List<WeakSpot> {
+  require extras.size == periods.size
+
+  var tally = Tally {}
+  for i, period in periods {
+    var stock = Stock(mix)
+    _ = serve(edit stock, machine.payout, period.withdrawals, (_, _) => {})
+    tally.replay(
+      edit stock,
+      machine,
+      extras[i],
+      days_before: 0,
+      customers_before: period.withdrawals.size,
+    )
+  }
+
+  tally.soonest_first()
+}
+
 // What fails after a refill is missed, so that one load has to serve the next period too.
 pub fn after_missed_refill(machine: Machine, mix: [Fill], periods: [Period]) -> List<WeakSpot> {
   var tally = Tally {}
@@ -53,12 +78,13 @@ fn Tally.replay(
   machine: Machine,
   withdrawals: [Withdrawal],
   days_before: Int,
+  customers_before: Size = 0,
 ) {
   _ = serve(edit stock, machine.payout, withdrawals, (customer, left) => {
     withdrawal = withdrawals[customer]
     @add(withdrawal.amount, Refusal {
       day: days_before + withdrawal.day,
-      customer,
+      customer: customers_before + customer,
       cash_left: left.value(),
     })
   })

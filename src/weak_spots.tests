@@ -1,4 +1,6 @@
-import ./model { model_failing_amounts, model_periods, model_score }
+import ./machine { Margin }
+import ./margin { extra_customers }
+import ./model { model_failing_amounts, model_failing_extras, model_periods, model_score }
 import ./payout
 import ./samples {
   Day, Demand, MachineSample, Visit, Visits, mix_of, periods_of, periods_of_tens, small_machine,
@@ -58,6 +60,15 @@ test "the earlier day comes first, then the earlier customer, and then the small
   ]
 }
 
+test "an extra customer's place in the queue counts the past customers too" {
+  machine = Machine { ..small_machine([9]), refill_days: 1 }
+  periods = periods_of([[40, 20, 20, 20], [20, 60]], machine.refill_days)
+
+  // Forty is the first extra customer but the fifth in all, and sixty the second but the fourth.
+  spots = among_extras(machine, mix_of([(20, 6)]), periods, extra_customers(machine, periods, 100))
+  expect described(spots) == ["60 x1, day 1 with 20", "40 x1, day 1 with 20", "20 x2, day 1 with 0"]
+}
+
 fn rows_of(spots: [WeakSpot]) -> List<List<Int>> {
   var rows = List<List<Int>>()
   for spot in spots {
@@ -69,11 +80,12 @@ fn rows_of(spots: [WeakSpot]) -> List<List<Int>> {
 
 type Count = Int where 0 <= it <= 9
 
-test "both tables agree with the model, with busy days and gaps in the records" (
+test "all three tables agree with the model, with busy days and gaps in the records" (
   sample: MachineSample,
   counts: [Count; 3],
   visits: Visits,
   refill_day: Day,
+  margin: Margin,
 ) {
   machine = sample.machine()
   mix = mix_of([(20, counts[0]), (50, counts[1]), (10, counts[2])])
@@ -82,6 +94,8 @@ test "both tables agree with the model, with busy days and gaps in the records" 
     == model_failing_amounts(machine, mix, periods, misses_refill: false)
   expect rows_of(after_missed_refill(machine, mix, periods))
     == model_failing_amounts(machine, mix, periods, misses_refill: true)
+  expect rows_of(among_extras(machine, mix, periods, extra_customers(machine, periods, margin)))
+    == model_failing_extras(machine, mix, periods, margin)
 }
 
 test "every refusal is counted once" (method: payout.Method, demand: Demand) {
