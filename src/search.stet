@@ -2,7 +2,7 @@
 // starts from each set of denominations and from the current mix, and moves bundles for as long as
 // that helps.
 import parallel
-import ./history { Period }
+import ./history { Period, Withdrawal }
 import ./machine { Machine }
 import ./moves
 import ./packing { Order, fits, pack }
@@ -21,11 +21,16 @@ const start_count = 64
 const finalist_count = 8
 
 pub data Effort { mixes_tried: Size, is_exhaustive: Bool }
-pub data Outcome { order: Order, effort: Effort }
+pub data Outcome { order: Order, effort: Effort, tried: List<Order> }
 
 data Trial { order: Order, score: Score }
 
-type Search { machine: read Machine, periods: [Period], scores: Map<Order, Score> = Map() }
+type Search {
+  machine: read Machine,
+  periods: [Period],
+  extras: [List<Withdrawal>] = [],
+  scores: Map<Order, Score> = Map(),
+}
 
 pub fn best_order(
   machine: Machine,
@@ -37,7 +42,28 @@ pub fn best_order(
   all_orders = every_order(machine, max_orders: budget / cost)
   best = if all_orders is some(orders) { search.best_of(orders) } else { search.explore() }
   effort = Effort { mixes_tried: search.scores.size, is_exhaustive: all_orders is not none }
-  Outcome { order: best.order, effort }
+  Outcome { order: best.order, effort, tried: search.scores.keys() }
+}
+
+// Searches again with these extra customers, given what `best_order` found without them. It tries
+// every order if that did. Otherwise it starts from that one's best too, so it can't end up worse.
+pub fn best_order_with_extras(
+  machine: Machine,
+  periods: [Period],
+  extras: [List<Withdrawal>],
+  without: Outcome,
+) -> Outcome {
+  var search = Search { machine, periods, extras }
+  best = if without.effort.is_exhaustive {
+    search.best_of(without.tried)
+  } else {
+    polished = search.polish(search.best_of([without.order]))
+    explored = search.explore()
+    search.best_of([polished.order, explored.order])
+  }
+
+  tried = Set.of(without.tried + search.scores.keys()).keys()
+  Outcome { order: best.order, effort: Effort { ..without.effort, mixes_tried: tried.size }, tried }
 }
 
 // Counts like an odometer. Once an order doesn't fit, no larger one does, so that wheel rolls over.
@@ -104,7 +130,7 @@ fn Search.ranked(edit self, orders: [Order]) -> List<Trial> {
   untried = different.filter(order => not @scores.has(order))
   scores = parallel.map(untried, order => {
     mix = pack(@machine, order) else panic("only orders that fit are tried")
-    replay.score(@machine, mix, @periods)
+    replay.score(@machine, mix, @periods, @extras)
   })
 
   for i, order in untried { @scores[order] = scores[i] }

@@ -1,11 +1,17 @@
 import random
-import ./machine { Denomination }
+import ./machine { Denomination, Margin }
+import ./margin { extra_customers }
 import ./payout
 import ./samples { Demand, MachineSample, mix_of, periods_of, periods_of_tens, small_machine }
 
-fn score_of(machine: Machine, periods: [Period], order: Order) -> Score {
+fn score_of(
+  machine: Machine,
+  periods: [Period],
+  order: Order,
+  extras: [List<Withdrawal>] = [],
+) -> Score {
   mix = pack(machine, order) else panic("the order fits")
-  replay.score(machine, mix, periods)
+  replay.score(machine, mix, periods, extras)
 }
 
 fn busy_periods(seed: Int) -> List<Period> {
@@ -94,13 +100,19 @@ fn expect_local_best(machine: Machine, periods: [Period]) {
   }
 }
 
-fn expect_no_better_neighbor(machine: Machine, periods: [Period], best: Order) {
+fn expect_no_better_neighbor(
+  machine: Machine,
+  periods: [Period],
+  best: Order,
+  extras: [List<Withdrawal>] = [],
+) {
   for kind, bundles in best {
     for changed in [max(bundles - 1, 0), bundles + 1] {
       var other = copy best
       other[kind] = changed
       if fits(machine, other) {
-        expect not score_of(machine, periods, other).beats(score_of(machine, periods, best))
+        expect not score_of(machine, periods, other, extras)
+          .beats(score_of(machine, periods, best, extras))
       }
     }
   }
@@ -132,6 +144,59 @@ test "nor when the current mix is any of the best few, which are the hardest to 
   ranking = search.ranked(every_order(machine, max_orders: 1000) else panic("there are few"))
   current = pack(machine, ranking[each(0..5)].order)
   expect_local_best(Machine { ..machine, current }, periods)
+}
+
+test "with a margin, the local search finds the best score on the busy machines too" {
+  machine = small_machine([120, 100, 80], each(3500, 6000, 20_000), each(payout.Method.all))
+  periods = busy_periods(each(1..5))
+  extras = extra_customers(machine, periods, each(20, 100))
+  local = best_order_with_extras(machine, periods, extras, best_order(machine, periods, budget: 0))
+  exhaustive = best_order_with_extras(machine, periods, extras, best_order(machine, periods))
+  expect exhaustive.effort.is_exhaustive and not local.effort.is_exhaustive
+  expect score_of(machine, periods, local.order, extras)
+    == score_of(machine, periods, exhaustive.order, extras)
+}
+
+test "at tight insured limits, a margin costs the local search no past customer" {
+  var machine = tight_machine(each(10..36) * 100)
+  machine.payout.method = each(payout.Method.all)
+  periods = periods_of([tight_week])
+  without = best_order(machine, periods, budget: 0)
+  found = best_order_with_extras(
+    machine,
+    periods,
+    extra_customers(machine, periods, each(10, 50)),
+    without,
+  )
+  expect score_of(machine, periods, found.order).refused
+    <= score_of(machine, periods, without.order).refused
+}
+
+test "with a margin, neither a neighbor nor the order without one beats the local search" (
+  sample: MachineSample,
+  demand: Demand,
+  margin: Margin,
+) {
+  machine = sample.machine()
+  periods = periods_of_tens(demand, machine.refill_days)
+  extras = extra_customers(machine, periods, margin)
+  without = best_order(machine, periods, budget: 0)
+  best = best_order_with_extras(machine, periods, extras, without).order
+  expect_no_better_neighbor(machine, periods, best, extras)
+  expect not score_of(machine, periods, without.order, extras)
+    .beats(score_of(machine, periods, best, extras))
+}
+
+test "a margin of 0 finds the same order, and an order that both searches try counts once" {
+  machine = small_machine([120, 100, 80], 20_000, each(payout.Method.all))
+  periods = busy_periods(each(1..5))
+  without = best_order(machine, periods, budget: each(0, exhaustive_budget))
+  expect best_order_with_extras(machine, periods, extra_customers(machine, periods, 0), without)
+    == without
+
+  found = best_order_with_extras(machine, periods, extra_customers(machine, periods, 50), without)
+  expect Set.of(found.tried).has_all(Set.of(without.tried + [found.order]))
+  expect found.effort.mixes_tried == Set.of(found.tried).size
 }
 
 test "every order is listed, unless there are too many" {
