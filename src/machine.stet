@@ -37,6 +37,7 @@ pub data Machine {
   refilled_on: time.Date? = none,  // any one day on which it is refilled
   insured_limit: Amount,
   current: Mix?,
+  margin: Margin? = none,
 }
   where current is none or current?.size == capacities.size,
     "needs one fill in \"current\" for each cassette"
@@ -51,12 +52,28 @@ RepeatedName is Shown {
   fn text(self) -> LogLine { "two machines are named {@name}" }
 }
 
+pub data NullMargin { name: Text }
+
+NullMargin is Shown {
+  fn text(self) -> LogLine {
+    "the margin of {@name} must be a whole number from 0 to 100, not null"
+  }
+}
+
 pub fn parse_fleet(text: [u8]) -> List<Machine> {
   fleet = json.decode_strict<Fleet>(text)
   var names = Set<Text>()
   for machine in fleet {
     if names.has(machine.name) { fail RepeatedName { name: machine.name } }
     names.add(machine.name)
+  }
+
+  // Decoding takes a null for a missing field, so the machine would silently go without a margin.
+  document = json.parse(text)
+  for written in document.root().items() {
+    if written.get("margin") is some(margin) and not margin.has_value() {
+      fail NullMargin { name: written.at("name").text() }
+    }
   }
 
   fleet

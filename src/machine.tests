@@ -36,6 +36,21 @@ test "a mistake in the file is named" {
     == `"[0].payout.method": must be largest_first or fewest_notes`
 }
 
+fn with_margin(written: Str) -> Text {
+  "[{kiosk.replace(`"name"`, `"margin": ` + written + `, "name"`)}]"
+}
+
+test "a margin is a whole number from 0 to 100, or is left out" {
+  expect parse_fleet("[{kiosk}]")[0].margin is none
+  for margin in [0, 100] {
+    expect parse_fleet(with_margin("{margin}"))[0].margin == margin
+  }
+
+  for wrong in ["-1", "101", "12.5", "1e99", `"20"`, "true", "[20]", "null"] {
+    expect problem(with_margin(wrong)).contains("margin")
+  }
+}
+
 test "a mix may reach each limit, but not pass it" {
   machine = small_machine([30, 20], insured_limit: 1100)
   expect machine.fault(mix_of([(20, 30), (50, 10)])) is none

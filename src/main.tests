@@ -4,7 +4,7 @@ import server/scenarios {
   CommandResult, check_all_or_nothing, check_concurrent, read_file, run_command, start_command,
   write_file,
 }
-import ./model { model_best_score, model_is_valid, model_periods, model_score }
+import ./model { model_best_rank, model_is_valid, model_periods, model_rank }
 import ./model_output { model_comparison, model_coverage, model_slip, model_tables, plain_lines }
 import ./samples { Day, MachineSample, Visits, csv_header, date_after }
 
@@ -245,7 +245,7 @@ test "each machine's report and slip show the same best mix, with the model's fi
     // Several mixes may be equally good, so the program chooses one and the model judges it.
     mix = plan.propose(machine, periods).mix
     expect model_is_valid(machine, mix)
-    expect model_score(machine, mix, periods) == model_best_score(machine, periods)
+    expect model_rank(machine, mix, periods) == model_best_rank(machine, periods)
 
     span = "{date_after(first_date, days[0])} to {date_after(first_date, days[days.size - 1])}"
     interval = machine.refill_days.with_noun("day")

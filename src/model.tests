@@ -131,15 +131,28 @@ pub fn model_is_valid(machine: Machine, mix: [Fill]) -> Bool {
     and mix.sum(fill => fill.note * fill.count) <= machine.insured_limit
 }
 
-// The fewest refusals of any valid mix, and the least idle cash that goes with them.
-pub fn model_best_score(machine: Machine, periods: [Period]) -> (Int, i128) {
+// Past customers refused, extra ones refused at the machine's margin, and idle cash. Lower is
+// better.
+pub fn model_rank(machine: Machine, mix: [Fill], periods: [Period]) -> (Int, Int, i128) {
+  (refused, idle) = model_score(machine, mix, periods)
+  extras = if machine.margin is some(margin) {
+    model_extras_refused(machine, mix, periods, margin)
+  } else {
+    0
+  }
+
+  (refused, extras, idle)
+}
+
+// The lowest rank of any valid mix.
+pub fn model_best_rank(machine: Machine, periods: [Period]) -> (Int, Int, i128) {
   var mixes: List<Mix> = [[]]
   for cassette in 0..machine.capacities.size {
     mixes = mixes.flat_map(mix => every_fill(machine, cassette).map(fill => mix + [fill]))
   }
 
   valid = mixes.filter(mix => model_is_valid(machine, mix))
-  valid.map(mix => model_score(machine, mix, periods)).min() else panic("an empty machine is valid")
+  valid.map(mix => model_rank(machine, mix, periods)).min() else panic("an empty machine is valid")
 }
 
 // An empty cassette is listed once.

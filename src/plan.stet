@@ -1,26 +1,30 @@
 // Chooses between what the search found and the current mix. The promises about a proposal are
 // proved here, and hold however good or bad the search is.
-import ./history { Period, counts_toward_idle }
+import ./history { Period, Withdrawal, counts_toward_idle }
 import ./machine { Machine, Mix }
+import ./margin { extra_customers }
 import ./packing
 import ./payout { Pile, Rule }
-import ./replay { idle_cash, refusal_count, score }
+import ./replay { extra_refusal_count, idle_cash, refusal_count, score }
 import ./search
 import ./stock { Stock }
 
-pub data Proposal { mix: Mix, effort: search.Effort }
+// `without_margin` is the mix that would be proposed if the machine had no margin.
+pub data Proposal { mix: Mix, without_margin: Mix, effort: search.Effort }
 
 spec fn serves_better(
   load: [Pile],
   other: [Pile],
   rule: Rule,
   periods: [Period],
+  extras: [List<Withdrawal>],
   counted: [Bool],
 ) -> Bool {
   spared = refusal_count(other, rule, periods) - refusal_count(load, rule, periods)
-  spared > 0
-    or (spared == 0
-      and idle_cash(load, rule, periods, counted) < idle_cash(other, rule, periods, counted))
+  extras_spared = extra_refusal_count(other, rule, periods, extras)
+    - extra_refusal_count(load, rule, periods, extras)
+  saved = idle_cash(other, rule, periods, counted) - idle_cash(load, rule, periods, counted)
+  spared > 0 or (spared == 0 and (extras_spared > 0 or (extras_spared == 0 and saved > 0)))
 }
 
 pub fn propose(machine: Machine, periods: [Period]) -> Proposal {
@@ -29,27 +33,61 @@ pub fn propose(machine: Machine, periods: [Period]) -> Proposal {
     score(machine, result.mix, periods).refused <= score(machine, now, periods).refused
   }
 
-  // A valid current mix is only replaced by one that refuses fewer customers, or as many with less
-  // idle cash. This doesn't rely on `score` or `beats`.
+  // A valid current mix is only replaced by one that refuses fewer past customers, or as many and
+  // fewer extra ones, or as many of both with less idle cash. This doesn't rely on `score` or
+  // `beats`.
   claim if machine.current is some(now) and machine.allows(now) and result.mix != now {
     serves_better(
       Stock(result.mix).piles,
       Stock(now).piles,
       machine.payout,
       periods,
+      if machine.margin is some(percent) { extra_customers(machine, periods, percent) } else { [] },
       counts_toward_idle(periods, machine.refill_days),
     )
   }
 
-  outcome = search.best_order(machine, periods)
-  found = packing.pack(machine, outcome.order) else panic("the search only tries orders that fit")
-  Proposal { mix: better_of_current_and(found, machine, periods), effort: outcome.effort }
+  // The mix without a margin is chosen just as it would be if the machine had none.
+  plain = Machine { ..machine, margin: none }
+  outcome = search.best_order(plain, periods)
+  without_margin = better_of_current_and(packed(plain, outcome), plain, periods, extras: [])
+  margin = machine.margin
+    else return Proposal { mix: without_margin, without_margin, effort: outcome.effort }
+
+  extras = extra_customers(machine, periods, margin)
+  second = search.best_order_with_extras(machine, periods, extras, outcome)
+  found = better_of(without_margin, packed(machine, second), machine, periods, extras)
+  Proposal {
+    mix: better_of_current_and(found, machine, periods, extras),
+    without_margin,
+    effort: second.effort,
+  }
+}
+
+fn packed(machine: Machine, outcome: search.Outcome) -> Mix {
+  packing.pack(machine, outcome.order) else panic("the search only tries orders that fit")
 }
 
 // A tie goes to the current mix, so that nothing is changed for no gain.
-fn better_of_current_and(found: Mix, machine: Machine, periods: [Period]) -> Mix {
+fn better_of_current_and(
+  found: Mix,
+  machine: Machine,
+  periods: [Period],
+  extras: [List<Withdrawal>],
+) -> Mix {
   current = machine.current else return found
   if machine.fault(current) is not none { return found }
-  is_better = score(machine, found, periods).beats(score(machine, current, periods))
-  if is_better { found } else { current }
+  better_of(current, found, machine, periods, extras)
+}
+
+// A tie goes to `kept`.
+fn better_of(
+  kept: Mix,
+  rival: Mix,
+  machine: Machine,
+  periods: [Period],
+  extras: [List<Withdrawal>],
+) -> Mix {
+  is_better = score(machine, rival, periods, extras).beats(score(machine, kept, periods, extras))
+  if is_better { rival } else { kept }
 }

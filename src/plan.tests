@@ -1,5 +1,5 @@
-import ./machine { Fill }
-import ./model { model_best_score, model_is_valid, model_score }
+import ./machine { Fill, Margin }
+import ./model { model_best_rank, model_is_valid, model_rank, model_score }
 import ./payout
 import ./samples { Demand, MachineSample, mix_of, periods_of, periods_of_tens, small_machine }
 
@@ -30,6 +30,21 @@ test "one busy week sets the mix, wherever in a year it falls" {
   var weeks = List.filled(52, List.filled(1, 20))
   weeks[each(0..52)] = [200, 200]
   expect propose(small_machine([30]), periods_of(weeks)).mix == mix_of([(20, 20)])
+}
+
+test "a margin replaces a current mix that only just covers the past, unless the limits forbid it" {
+  current = mix_of([(20, 20)])
+  machine = Machine { ..small_machine([30]), current, margin: 50 }
+  periods = periods_of([[200, 200]])
+  expect propose(machine, periods).mix == mix_of([(20, 30)])
+  expect propose(machine, periods).without_margin == current
+  expect propose(Machine { ..machine, insured_limit: 599 }, periods).mix == current
+}
+
+test "no number of extra customers is worth one past customer" {
+  // Fifties would pay all four extra customers, but not the twenty.
+  machine = Machine { ..small_machine([30]), margin: 80 }
+  expect propose(machine, periods_of([[100, 100, 100, 200, 20]])).mix == mix_of([(20, 30)])
 }
 
 type Capacity = Int where 5 <= it <= 35
@@ -66,18 +81,33 @@ test "no valid mix of a small machine does better in the model" (
 test "a current mix is kept just when it's valid and no other does better" (
   sample: MachineSample,
   demand: Demand,
+  margin: Margin?,
 ) {
-  machine = sample.machine()
+  machine = Machine { ..sample.machine(), margin }
   periods = periods_of_tens(demand, machine.refill_days)
-  best = model_best_score(machine, periods)
+  best = model_best_rank(machine, periods)
   proposed = propose(machine, periods).mix
   expect model_is_valid(machine, proposed)
-  expect model_score(machine, proposed, periods) == best
+  expect model_rank(machine, proposed, periods) == best
 
   current = machine.current else return
-  if model_is_valid(machine, current) and model_score(machine, current, periods) == best {
+  if model_is_valid(machine, current) and model_rank(machine, current, periods) == best {
     expect proposed == current
   } else {
     expect proposed != current
   }
+}
+
+test "a margin costs no past customer, and a margin of 0 changes nothing" (
+  sample: MachineSample,
+  demand: Demand,
+  margin: Margin,
+) {
+  machine = sample.machine()
+  periods = periods_of_tens(demand, machine.refill_days)
+  plain = propose(machine, periods)
+  padded = propose(Machine { ..machine, margin }, periods)
+  expect padded.without_margin == plain.mix and padded.effort == plain.effort
+  expect model_score(machine, padded.mix, periods).0 <= model_score(machine, plain.mix, periods).0
+  expect propose(Machine { ..machine, margin: 0 }, periods) == plain
 }

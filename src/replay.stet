@@ -34,6 +34,22 @@ pub spec fn refusal_count(load: [Pile], rule: Rule, periods: [Period]) -> Int {
   periods.sum(period => refusals(load, rule, period.withdrawals).size)
 }
 
+// The number of extra customers who are refused, from what each period's past customers left.
+pub spec fn extra_refusal_count(
+  load: [Pile],
+  rule: Rule,
+  periods: [Period],
+  extras: [List<Withdrawal>],
+) -> Int {
+  range_list(0, periods.size).sum(i => {
+    if i < extras.size {
+      refusals(left_after(load, rule, periods[i].withdrawals), rule, extras[i]).size
+    } else {
+      0
+    }
+  })
+}
+
 // The cash that's left at the ends of those periods that are marked in `counted`.
 pub spec fn idle_cash(load: [Pile], rule: Rule, periods: [Period], counted: [Bool]) -> Int {
   range_list(0, periods.size).sum(i => {
@@ -62,6 +78,8 @@ pub fn score(
   extras: [List<Withdrawal>] = [],
 ) -> Score {
   claim result.refused == refusal_count(Stock(mix).piles, machine.payout, periods)
+  claim result.extras_refused
+    == extra_refusal_count(Stock(mix).piles, machine.payout, periods, extras)
   claim result.idle == idle_cash(
     Stock(mix).piles,
     machine.payout,
@@ -74,6 +92,8 @@ pub fn score(
   var total = Score { refused: 0, idle: 0 }
   for at, period in periods {
     invariant total.refused == refusal_count(full.piles, machine.payout, periods[..at])
+    invariant total.extras_refused
+      == extra_refusal_count(full.piles, machine.payout, periods[..at], extras)
     invariant total.idle == idle_cash(full.piles, machine.payout, periods[..at], counted)
 
     var stock = copy full
