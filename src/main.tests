@@ -4,8 +4,11 @@ import server/scenarios {
   CommandResult, check_all_or_nothing, check_concurrent, read_file, run_command, start_command,
   write_file,
 }
+import ./machine { Margin }
 import ./model { model_best_rank, model_is_valid, model_periods, model_rank }
-import ./model_output { model_comparison, model_coverage, model_slip, model_tables, plain_lines }
+import ./model_output {
+  model_comparison, model_coverage, model_margin_line, model_slip, model_tables, plain_lines,
+}
 import ./samples { Day, MachineSample, Visits, csv_header, date_after }
 
 const machines = `
@@ -218,7 +221,7 @@ test "each machine in the README's example is planned from its own withdrawals" 
   })
 }
 
-data Site { sample: MachineSample, refill_day: Day?, visits: Visits }
+data Site { sample: MachineSample, refill_day: Day?, visits: Visits, margin: Margin? }
 type Sites = List<Site> where 1 <= it.size <= 2
 type FewRows = Int where 1 <= it <= 4
 
@@ -235,7 +238,13 @@ test "each machine's report and slip show the same best mix, with the model's fi
   var reports = List<Text>(), slips = List<Text>()
   for i, site in sites {
     refilled_on = site.refill_day.map(day => date_after(first_date, day))
-    machine = Machine { ..site.sample.machine(), name: "Site {i}", refilled_on }
+    machine = Machine {
+      ..site.sample.machine(),
+      name: "Site {i}",
+      refilled_on,
+      margin: site.margin,
+    }
+
     fleet.push(machine)
     for visit in site.visits { rows.add(visit.csv_row(machine.name, first_date)) }
 
@@ -252,8 +261,15 @@ test "each machine's report and slip show the same best mix, with the model's fi
     reports.push("== Site {i} ==")
     reports.push("{days.size.with_noun("withdrawal")} from {span}, {interval} between refills")
     reports.append(model_coverage(periods, machine.refill_days))
+    reports.append(model_margin_line(machine, periods))
     reports.append(model_comparison(machine, mix, periods))
     if machine.current == mix { reports.push("Keep the current mix.") }
+    if machine.margin is not none {
+      plain = plan.propose(Machine { ..machine, margin: none }, periods).mix
+      loaded = plain.sum(fill => fill.note * fill.count)
+      reports.push("With no margin it would load {loaded.with_commas()}.")
+    }
+
     reports.append(model_tables(machine, mix, periods, max_rows))
     slips.append(model_slip(machine, mix))
   }

@@ -2,7 +2,10 @@
 // spacing to the tests that were worked out by hand.
 import ./history { Period }
 import ./machine { Fill, Machine, Mix }
-import ./model { model_failing_amounts, model_idle_periods, model_score, model_whole_periods }
+import ./model {
+  model_extras, model_extras_refused, model_failing_amounts, model_failing_extras,
+  model_idle_periods, model_room, model_score, model_whole_periods,
+}
 
 // The lines that aren't blank, with one space between words.
 pub fn plain_lines(text: Str) -> List<Text> {
@@ -46,6 +49,13 @@ pub fn model_coverage(periods: [Period], refill_days: Int) -> List<Text> {
   ["Idle money counts only the whole refill periods: {share}."]
 }
 
+// The end of the heading, if the machine has a margin.
+pub fn model_margin_line(machine: Machine, periods: [Period]) -> List<Text> {
+  margin = machine.margin else return []
+  everyone = periods.flat_map(period => model_extras(machine, period, margin))
+  ["Margin: {margin}% more customers in each period, {numbers([everyone.size])} in all."]
+}
+
 // The table that sets the proposed mix beside any current one.
 pub fn model_comparison(machine: Machine, proposed: Mix, periods: [Period]) -> List<Text> {
   var mixes: List<Mix> = [proposed], lines: List<Text> = ["Proposed"]
@@ -67,6 +77,13 @@ pub fn model_comparison(machine: Machine, proposed: Mix, periods: [Period]) -> L
   lines.push("Cash loaded {numbers(loaded)}")
   lines.push("Idle at refill, on average {numbers(idle)}")
   lines.push("Withdrawals refused {numbers(scores.map(score => score.0))}")
+  if machine.margin is some(margin) {
+    refused = mixes.map(mix => model_extras_refused(machine, mix, periods, margin))
+    rooms = mixes.map(mix => "{model_room(machine, mix, periods)}%")
+    lines.push("Extra customers refused {numbers(refused)}")
+    lines.push("Room for more customers {rooms.join(" ")}")
+  }
+
   lines
 }
 
@@ -86,6 +103,12 @@ pub fn model_tables(
   on_time = model_failing_amounts(machine, proposed, periods, misses_refill: false)
   lines.append(listing("First to fail with the proposed mix:", on_time, max_rows))
   if on_time.is_empty() { lines.push("The proposed mix pays every withdrawal.") }
+
+  if machine.margin is some(margin) {
+    extra = model_failing_extras(machine, proposed, periods, margin)
+    lines.append(listing("First to fail among the extra customers:", extra, max_rows))
+    if extra.is_empty() { lines.push("The proposed mix pays every extra customer.") }
+  }
 
   late = model_failing_amounts(machine, proposed, periods, misses_refill: true)
     .filter(row => on_time.all(listed => listed[0] != row[0]))

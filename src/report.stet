@@ -1,16 +1,23 @@
 // The report that the planner reads about one machine.
 import unicode
-import ./history { History, counts_toward_idle, whole_count }
+import ./history { History, Withdrawal, counts_toward_idle, whole_count }
 import ./machine { Fault, Fill, Machine, Mix, total_value }
+import ./margin { extra_customers, room }
 import ./plan { Proposal }
 import ./replay
 import ./weak_spots { WeakSpot }
 
 // Each table of failing amounts has at most `max_amounts` rows.
 pub fn describe(machine: Machine, past: History, proposal: Proposal, max_amounts: Size) -> Text {
+  extras = if machine.margin is some(margin) {
+    extra_customers(machine, past.periods, margin)
+  } else {
+    []
+  }
+
   var sections: List<Text> = [
-    heading(machine, past),
-    comparison(machine, past, proposal.mix),
+    heading(machine, past, extras),
+    comparison(machine, past, extras, proposal.mix),
     verdict(machine, proposal),
   ]
   if machine.current is some(current) and current != proposal.mix {
@@ -20,11 +27,11 @@ pub fn describe(machine: Machine, past: History, proposal: Proposal, max_amounts
     }
   }
 
-  sections.append(outlook(machine, past, proposal.mix, max_amounts))
+  sections.append(outlook(machine, past, extras, proposal.mix, max_amounts))
   sections.join("\n")
 }
 
-fn heading(machine: Machine, past: History) -> Text {
+fn heading(machine: Machine, past: History, extras: [List<Withdrawal>]) -> Text {
   withdrawals = past.withdrawal_count().with_noun("withdrawal")
   interval = machine.refill_days.with_noun("day")
   var text = "== {machine.name} ==\n"
@@ -37,28 +44,50 @@ fn heading(machine: Machine, past: History) -> Text {
     text.add("Idle money counts only the whole refill periods: {share}.\n")
   }
 
+  if machine.margin is some(margin) {
+    count = extras.sum(customers => customers.size).with_commas()
+    text.add("Margin: {margin}% more customers in each period, {count} in all.\n")
+  }
+
   text
 }
 
-fn comparison(machine: Machine, past: History, proposed: Mix) -> Text {
+fn comparison(machine: Machine, past: History, extras: [List<Withdrawal>], proposed: Mix) -> Text {
   var labels: List<Text> = [""]
   for cassette in 1..=machine.capacities.size { labels.push("Cassette {cassette}") }
   labels.extend(["Cash loaded", "Idle at refill, on average", "Withdrawals refused"])
+  if machine.margin is not none {
+    labels.extend(["Extra customers refused", "Room for more customers"])
+  }
 
   var columns: List<List<Text>> = [labels]
-  if machine.current is some(current) { columns.push(column("Current", machine, past, current)) }
-  columns.push(column("Proposed", machine, past, proposed))
+  if machine.current is some(current) {
+    columns.push(column("Current", machine, past, extras, current))
+  }
+
+  columns.push(column("Proposed", machine, past, extras, proposed))
   rows = List.filled_by(labels.size, row => columns.map(cells => cells[row]))
   unicode.format_table(rows, [:left, :right, :right])
 }
 
-fn column(title: Str, machine: Machine, past: History, mix: Mix) -> List<Text> {
-  score = replay.score(machine, mix, past.periods)
+fn column(
+  title: Str,
+  machine: Machine,
+  past: History,
+  extras: [List<Withdrawal>],
+  mix: Mix,
+) -> List<Text> {
+  score = replay.score(machine, mix, past.periods, extras)
   counted = counts_toward_idle(past.periods, machine.refill_days).count(counts => counts)
   average_idle = Int(score.idle / counted)
   var cells: List<Text> = [title]
   cells.append(mix.map(fill_text))
   cells.append([total_value(mix), average_idle, score.refused].map(number => number.with_commas()))
+  if machine.margin is not none {
+    cells.push(score.extras_refused.with_commas())
+    cells.push("{room(machine, mix, past.periods)}%")
+  }
+
   cells
 }
 
@@ -78,7 +107,12 @@ fn verdict(machine: Machine, proposal: Proposal) -> Text {
 
   tried = proposal.effort.mixes_tried.with_noun("mix", "mixes")
   extent = if proposal.effort.is_exhaustive { "every possibility" } else { "not every possibility" }
-  text + "Tried {tried}, which is {extent}.\n"
+  text.add("Tried {tried}, which is {extent}.\n")
+  if machine.margin is not none {
+    text.add("With no margin it would load {total_value(proposal.without_margin).with_commas()}.\n")
+  }
+
+  text
 }
 
 fn fault_text(fault: Fault) -> Text {
@@ -92,7 +126,13 @@ fn fault_text(fault: Fault) -> Text {
 }
 
 // A good mix refuses little, so this also shows what would go next if it had to last longer.
-fn outlook(machine: Machine, past: History, mix: Mix, max_amounts: Size) -> List<Text> {
+fn outlook(
+  machine: Machine,
+  past: History,
+  extras: [List<Withdrawal>],
+  mix: Mix,
+  max_amounts: Size,
+) -> List<Text> {
   on_time = weak_spots.on_schedule(machine, mix, past.periods)
   already_failing = Set.of(on_time.map(spot => spot.amount))
   late = weak_spots.after_missed_refill(machine, mix, past.periods)
@@ -103,6 +143,15 @@ fn outlook(machine: Machine, past: History, mix: Mix, max_amounts: Size) -> List
     sections.push("The proposed mix pays every withdrawal.\n")
   } else {
     sections.push(spot_table("First to fail with the proposed mix:", on_time, max_amounts))
+  }
+
+  if machine.margin is not none {
+    spots = weak_spots.among_extras(machine, mix, past.periods, extras)
+    if spots.is_empty() {
+      sections.push("The proposed mix pays every extra customer.\n")
+    } else {
+      sections.push(spot_table("First to fail among the extra customers:", spots, max_amounts))
+    }
   }
 
   if late.is_empty() {

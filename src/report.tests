@@ -45,3 +45,17 @@ test "both counts of periods have commas for thousands" {
   expect report_on(machine, visits)[2]
     == "Idle money counts only the whole refill periods: 1,200 of 1,201."
 }
+
+test "a margin's counts have commas for thousands" {
+  machine = Machine {
+    ..small_machine([1200]),
+    denominations: [Denomination { note: 10, bundle: 600 }],
+    margin: 100,
+  }
+
+  lines = report_on(machine, List.filled(1200, (0, 10)))
+  expect lines[2].starts_with("Warning")
+  expect lines[3] == "Margin: 100% more customers in each period, 1,200 in all."
+  expect lines.has("Extra customers refused 1,200")
+  expect lines.has("With no margin it would load 12,000.")
+}
