@@ -79,6 +79,11 @@ pub fn parse_fleet(text: [u8]) -> List<Machine> {
   fleet
 }
 
+// A machine's own margin outranks the option, even if it's 0.
+pub fn Machine.with_default_margin(self, option: Margin?) -> Machine {
+  Machine { ..self, margin: @margin else option }
+}
+
 pub fn Denomination.bundle_value(self) -> Int { @note * @bundle }
 
 pub fn Fill.value(self) -> Int { @note * @count }

@@ -4,7 +4,7 @@ import io
 import printf
 import system
 import ./history { History, Request }
-import ./machine { Machine, parse_fleet }
+import ./machine { Machine, Margin, parse_fleet }
 import ./plan
 import ./report
 import ./slip
@@ -17,6 +17,8 @@ data Options {
   withdrawals: cli.File,  // a CSV file with the columns machine, date and amount
   slips: cli.File?,       // save the packing slips here, instead of printing them
   amounts: RowCount = 5,  // how many failing amounts to list in each table
+  // plan for this percent more customers, where a machine has no margin of its own
+  margin: Margin?,
 }
 
 Options is cli.Cli { machines as "MACHINES", withdrawals as "WITHDRAWALS" }
@@ -106,7 +108,8 @@ fn run(options: Options) {
   // It only succeeds if the slips were written, and no report failed to print.
   claim if succeeds { io.save_or_print returned _ and io.with_stdout never failed }
 
-  fleet = read_machines(options.machines)
+  fleet =
+    read_machines(options.machines).map(machine => machine.with_default_margin(options.margin))
   histories = read_histories(options.withdrawals, fleet)
   check_slips_file(options)
 

@@ -159,6 +159,16 @@ test "bad input exits with 2 before anything is planned" with scenarios {
   })
 }
 
+test "a bad --margin exits with 2, even if no machine would use it" with scenarios {
+  with_tool(() => {
+    write_file("m.json", machines.replace(`"name"`, `"margin": 10, "name"`))
+    for wrong in ["-1", "101", "12.5", "20%", "some", "99999999999999999999", ""] {
+      ran = run_command("m.json w.csv --margin {wrong}")
+      expect ran.exit_code == 2 and ran.stdout == "" and ran.stderr.contains("margin")
+    }
+  })
+}
+
 test "slips can be saved, but not over an input" with scenarios {
   with_tool(() => {
     expect run_command("m.json w.csv --slips s.txt") == CommandResult { stdout: kiosk_report }
@@ -233,12 +243,13 @@ const unmodeled = ["Tried ", "The current mix isn't valid:"]
 test "each machine's report and slip show the same best mix, with the model's figures" (
   sites: Sites,
   max_rows: FewRows,
+  option: Margin?,
 ) with scenarios {
   var fleet = List<Machine>(), rows = "{csv_header}"
   var reports = List<Text>(), slips = List<Text>()
   for i, site in sites {
     refilled_on = site.refill_day.map(day => date_after(first_date, day))
-    machine = Machine {
+    var machine = Machine {
       ..site.sample.machine(),
       name: "Site {i}",
       refilled_on,
@@ -246,6 +257,7 @@ test "each machine's report and slip show the same best mix, with the model's fi
     }
 
     fleet.push(machine)
+    if site.margin is none { machine.margin = option }
     for visit in site.visits { rows.add(visit.csv_row(machine.name, first_date)) }
 
     days = site.visits.map(visit => visit.day).sorted()
@@ -277,7 +289,8 @@ test "each machine's report and slip show the same best mix, with the model's fi
   with_tool(() => {
     write_file("m.json", json.encode(fleet))
     write_file("w.csv", rows)
-    ran = run_command("m.json w.csv --amounts {max_rows}")
+    margin_option = if option is some(percent) { " --margin {percent}" } else { "" }
+    ran = run_command("m.json w.csv --amounts {max_rows}{margin_option}")
     expect ran.exit_code == 0 and ran.stderr == ""
     expect plain_lines(ran.stdout)
         .filter(line => not unmodeled.any(start => line.starts_with(start)))
