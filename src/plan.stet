@@ -30,8 +30,13 @@ spec fn serves_better(
 pub fn propose(machine: Machine, periods: [Period]) -> Proposal {
   claim machine.allows(result.mix)
   claim if machine.current is some(now) and machine.allows(now) {
-    score(machine, result.mix, periods).refused <= score(machine, now, periods).refused
+    refusal_count(Stock(result.mix).piles, machine.payout, periods)
+      <= refusal_count(Stock(now).piles, machine.payout, periods)
   }
+
+  // A margin never costs a past customer.
+  claim refusal_count(Stock(result.mix).piles, machine.payout, periods)
+    <= refusal_count(Stock(result.without_margin).piles, machine.payout, periods)
 
   // A valid current mix is only replaced by one that refuses fewer past customers, or as many and
   // fewer extra ones, or as many of both with less idle cash. This doesn't rely on `score` or
@@ -61,6 +66,15 @@ pub fn propose(machine: Machine, periods: [Period]) -> Proposal {
     mix: better_of_current_and(found, machine, periods, extras),
     without_margin,
     effort: second.effort,
+  }
+}
+
+// What a proposal gives as the mix without a margin is just what a run without one proposes.
+pub proof fn mix_without_margin_is_the_plain_one(machine: Machine, periods: [Period]) {
+  claim if propose(machine, periods) returns proposal {
+    if propose(Machine { ..machine, margin: none }, periods) returns plain {
+      proposal.without_margin == plain.mix
+    }
   }
 }
 
