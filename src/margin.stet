@@ -3,8 +3,8 @@
 import ./cash { Amount }
 import ./history { Period, Withdrawal }
 import ./machine { Fill, Machine, Margin }
-import ./payout { Rule }
-import ./replay { serve, serve_until_refusal }
+import ./payout { Pile, Rule }
+import ./replay { left_after, refusals, score, serve, serve_until_refusal }
 import ./stock { Stock }
 
 // Returns a list for each period, of those who come after its last customer.
@@ -13,32 +13,88 @@ pub fn extra_customers(
   periods: [Period],
   margin: Margin,
 ) -> List<List<Withdrawal>> {
-  periods.map(period => {
-    everyone = repeat_customers(machine, period)
-    copy everyone[..(everyone.size * margin).ceil_div(100)]
-  })
+  first_share(repeat_customers(machine, periods), margin)
 }
 
-// The largest margin at which this mix refuses no extra customer. A larger margin only adds people
-// to the end of the queue, so each period's first refusal settles it.
+// The largest margin at which this mix refuses no extra customer.
 pub fn room(machine: Machine, mix: [Fill], periods: [Period]) -> Margin {
+  largest_share_paid(Stock(mix), machine.payout, periods, repeat_customers(machine, periods))
+}
+
+// A mix's room is at least the margin just when it refuses no extra customer.
+pub proof fn room_covers_margin(machine: Machine, mix: [Fill], periods: [Period], margin: Margin) {
+  claim if room(machine, mix, periods) returns largest {
+    if extra_customers(machine, periods, margin) returns extras {
+      if score(machine, mix, periods, extras) returns found {
+        (largest >= margin) == (found.extras_refused == 0)
+      }
+    }
+  }
+}
+
+// How many of a queue come at this margin.
+spec fn share_of(queue: [Withdrawal], margin: Margin) -> Int {
+  claim 0 <= result <= queue.size
+
+  (queue.size * margin + 99) / 100
+}
+
+fn first_share(queues: [List<Withdrawal>], margin: Margin) -> List<List<Withdrawal>> {
+  claim result.size == queues.size
+    and every i in 0..queues.size { result[i] == queues[i][..share_of(queues[i], margin)] }
+
+  queues.map(queue => copy queue[..(queue.size * margin).ceil_div(100)])
+}
+
+// Whether this share of the queue is all paid, from what the period's own customers left.
+spec fn pays_share(
+  load: [Pile],
+  rule: Rule,
+  period: Period,
+  queue: [Withdrawal],
+  margin: Margin,
+) -> Bool {
+  refusals(left_after(load, rule, period.withdrawals), rule, queue[..share_of(queue, margin)]).size
+    == 0
+}
+
+// A larger margin only lets in more of each queue, so each one's first refusal settles it.
+fn largest_share_paid(
+  full: Stock,
+  rule: Rule,
+  periods: [Period],
+  queues: [List<Withdrawal>],
+) -> Margin {
+  require queues.size == periods.size
+  claim every margin: Margin {
+    (margin <= result)
+      == every i in 0..periods.size { pays_share(full.piles, rule, periods[i], queues[i], margin) }
+  }
+
   var largest: Margin = 100
-  for period in periods {
-    var stock = Stock(mix)
-    _ = serve(edit stock, machine.payout, period.withdrawals, (_, _) => {})
-    everyone = repeat_customers(machine, period)
-    paid = serve_until_refusal(edit stock, machine.payout, everyone)
-    if paid < everyone.size { largest = min(largest, paid * 100 / everyone.size) }
+  for at, period in periods {
+    invariant every margin: Margin {
+      (margin <= largest)
+        == every i in 0..at { pays_share(full.piles, rule, periods[i], queues[i], margin) }
+    }
+
+    var stock = copy full
+    _ = serve(edit stock, rule, period.withdrawals, (_, _) => {})
+    paid = serve_until_refusal(edit stock, rule, queues[at])
+    if paid < queues[at].size { largest = min(largest, paid * 100 / queues[at].size) }
   }
 
   largest
 }
 
-// All who may come again. An amount that no mix could pay says nothing about a mix's room.
-fn repeat_customers(machine: Machine, period: Period) -> List<Withdrawal> {
-  period.withdrawals
-    .filter(withdrawal => can_make(machine, withdrawal.amount))
-    .map(withdrawal => Withdrawal { day: period.last_day(), amount: withdrawal.amount })
+// For each period, all who may come again. An amount that no mix could pay says nothing about a
+// mix's room.
+fn repeat_customers(machine: Machine, periods: [Period]) -> List<List<Withdrawal>> {
+  periods.map(period => {
+    period.withdrawals
+      .filter(withdrawal => can_make(machine, withdrawal.amount))
+      .map(withdrawal => Withdrawal { day: period.last_day(), amount: withdrawal.amount })
+  })
 }
 
 // Whether any combination of the listed notes makes the amount, within the limit on notes. The

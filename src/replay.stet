@@ -16,13 +16,13 @@ pub fn Score.beats(self, other: Score) -> Bool {
 }
 
 // What's left of one load once these customers have come, in order.
-spec fn left_after(load: [Pile], rule: Rule, withdrawals: [Withdrawal]) -> [Pile] {
+pub spec fn left_after(load: [Pile], rule: Rule, withdrawals: [Withdrawal]) -> [Pile] {
   last = withdrawals.last() else return load
   rule.leaves(left_after(load, rule, withdrawals[..withdrawals.size - 1]), last.amount)
 }
 
 // The withdrawals that the rule can't pay from what the earlier customers left of one load.
-spec fn refusals(load: [Pile], rule: Rule, withdrawals: [Withdrawal]) -> [Withdrawal] {
+pub spec fn refusals(load: [Pile], rule: Rule, withdrawals: [Withdrawal]) -> [Withdrawal] {
   last = withdrawals.last() else return []
   earlier = withdrawals[..withdrawals.size - 1]
   is_refused = rule.choice(left_after(load, rule, earlier), last.amount) is none
@@ -134,9 +134,53 @@ pub fn serve(
 
 // Stops at the first customer who is refused. Returns the number who were paid.
 pub fn serve_until_refusal(edit stock: Stock, rule: Rule, withdrawals: [Withdrawal]) -> Size {
-  for customer, withdrawal in withdrawals {
-    if not stock.pay(rule, withdrawal.amount) { return customer }
+  claim result <= withdrawals.size
+  claim every count in 0..=withdrawals.size {
+    (refusals(old stock.piles, rule, withdrawals[..count]).size == 0) == (count <= result)
   }
 
+  for customer, withdrawal in withdrawals {
+    invariant refusals(old stock.piles, rule, withdrawals[..customer]).size == 0
+    invariant stock.piles == left_after(old stock.piles, rule, withdrawals[..customer])
+
+    if not stock.pay(rule, withdrawal.amount) {
+      proof first_refusal_divides(old stock.piles, rule, withdrawals, customer)
+      return customer
+    }
+  }
+
+  proof first_refusal_divides(old stock.piles, rule, withdrawals, withdrawals.size)
   withdrawals.size
+}
+
+// However a queue is cut short, nobody in it is refused just if it ends before the first refusal.
+proof fn first_refusal_divides(load: [Pile], rule: Rule, withdrawals: [Withdrawal], paid: Int) {
+  require 0 <= paid <= withdrawals.size, refusals(load, rule, withdrawals[..paid]).size == 0
+  require paid == withdrawals.size or refusals(load, rule, withdrawals[..paid + 1]).size > 0
+  claim every count in 0..=withdrawals.size {
+    (refusals(load, rule, withdrawals[..count]).size == 0) == (count <= paid)
+  } by {
+    refusals_only_grow(
+      load,
+      rule,
+      withdrawals,
+      min(count, paid + 1),
+      if count <= paid { paid } else { count },
+    )
+  }
+}
+
+proof fn refusals_only_grow(
+  load: [Pile],
+  rule: Rule,
+  withdrawals: [Withdrawal],
+  fewer: Int,
+  more: Int,
+) {
+  require 0 <= fewer <= more <= withdrawals.size
+  claim refusals(load, rule, withdrawals[..fewer]).size
+    <= refusals(load, rule, withdrawals[..more]).size
+  decreases more - fewer
+
+  if fewer < more { refusals_only_grow(load, rule, withdrawals, fewer, more - 1) }
 }
