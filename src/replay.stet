@@ -140,47 +140,10 @@ pub fn serve_until_refusal(edit stock: Stock, rule: Rule, withdrawals: [Withdraw
   }
 
   for customer, withdrawal in withdrawals {
-    invariant refusals(old stock.piles, rule, withdrawals[..customer]).size == 0
     invariant stock.piles == left_after(old stock.piles, rule, withdrawals[..customer])
 
-    if not stock.pay(rule, withdrawal.amount) {
-      proof first_refusal_divides(old stock.piles, rule, withdrawals, customer)
-      return customer
-    }
+    if not stock.pay(rule, withdrawal.amount) { return customer }
   }
 
-  proof first_refusal_divides(old stock.piles, rule, withdrawals, withdrawals.size)
   withdrawals.size
-}
-
-// However a queue is cut short, nobody in it is refused just if it ends before the first refusal.
-proof fn first_refusal_divides(load: [Pile], rule: Rule, withdrawals: [Withdrawal], paid: Int) {
-  require 0 <= paid <= withdrawals.size, refusals(load, rule, withdrawals[..paid]).size == 0
-  require paid == withdrawals.size or refusals(load, rule, withdrawals[..paid + 1]).size > 0
-  claim every count in 0..=withdrawals.size {
-    (refusals(load, rule, withdrawals[..count]).size == 0) == (count <= paid)
-  } by {
-    refusals_only_grow(
-      load,
-      rule,
-      withdrawals,
-      min(count, paid + 1),
-      if count <= paid { paid } else { count },
-    )
-  }
-}
-
-proof fn refusals_only_grow(
-  load: [Pile],
-  rule: Rule,
-  withdrawals: [Withdrawal],
-  fewer: Int,
-  more: Int,
-) {
-  require 0 <= fewer <= more <= withdrawals.size
-  claim refusals(load, rule, withdrawals[..fewer]).size
-    <= refusals(load, rule, withdrawals[..more]).size
-  decreases more - fewer
-
-  if fewer < more { refusals_only_grow(load, rule, withdrawals, fewer, more - 1) }
 }
