@@ -231,6 +231,24 @@ test "each machine in the README's example is planned from its own withdrawals" 
   })
 }
 
+test "the README's run with a margin shows what it costs" with scenarios {
+  with_tool(() => {
+    write_file("m.json", example_machines)
+    write_file("w.csv", example_withdrawals)
+    lines = plain_lines(run_command("m.json w.csv --margin 20").stdout)
+    expect lines[2] == "Margin: 20% more customers in each period, 31 in all."
+    expect lines[7..14] == [
+      "Cash loaded 35,000 12,000",
+      "Idle at refill, on average 27,740 3,825",
+      "Withdrawals refused 34 0",
+      "Extra customers refused 7 0",
+      "Room for more customers 0% 41%",
+      "Tried 2,761 mixes, which is every possibility.",
+      "With no margin it would load 11,000.",
+    ]
+  })
+}
+
 data Site { sample: MachineSample, refill_day: Day?, visits: Visits, margin: Margin? }
 type Sites = List<Site> where 1 <= it.size <= 2
 type FewRows = Int where 1 <= it <= 4

@@ -32,3 +32,13 @@ expect_line report 'Withdrawals refused +14,600 +0'
 expect_line report 'Cash loaded +240,000 +121,000'
 expect_line report 'Tried .* mixes, which is not every possibility\.'
 expect_line slips 'Total +[0-9,]+ +121,000'
+
+"$PROGRAM" machines.json withdrawals.csv --slips slips --margin 20 > report
+
+# A fifth more customers take 144,480 a week, and a fifth of them ask for sixty.
+expect_line report 'Margin: 20% more customers in each period, 14,600 in all\.'
+expect_line report 'Withdrawals refused +14,600 +0'
+expect_line report 'Extra customers refused +2,920 +0'
+expect_line report 'Room for more customers +0% +20%'
+expect_line report 'With no margin it would load 121,000\.'
+expect_line slips 'Total +[0-9,]+ +145,000'
