@@ -54,6 +54,43 @@ that leaves some out, a line after the dates says so:
 The second number is the periods that have withdrawals. All of them are replayed, and all their
 refusals count, so a busy partial period can still set the load.
 
+## A safety margin
+Plan with a margin. Without one, a mix only just covers the busiest past period, and a busier one
+will see refusals. `--margin 20` plans for 20% more customers, which is a good place to start:
+
+    tmp/cassette-mix examples/machines.json examples/withdrawals.csv --margin 20
+
+The report then begins:
+
+    == High Street ==
+    151 withdrawals from 2026-11-02 to 2026-11-15, 7 days between refills
+    Margin: 20% more customers in each period, 31 in all.
+
+                                   Current   Proposed
+    Cassette 1                   500 x 20s      empty
+    Cassette 2                   300 x 50s  200 x 50s
+    Cassette 3                  100 x 100s  200 x 10s
+    Cash loaded                     35,000     12,000
+    Idle at refill, on average      27,740      3,825
+    Withdrawals refused                 34          0
+    Extra customers refused              7          0
+    Room for more customers             0%        41%
+
+    Tried 2,761 mixes, which is every possibility.
+    With no margin it would load 11,000.
+
+So this margin costs 1,000 more in the machine. A margin is a whole number from 0 to 100, and a
+machine's own `margin` outranks the option.
+
+The extra customers are the first 20% of each period's own, rounded up, who come again after its last
+customer. Amounts that the listed notes could never make within `max_notes` are left out first. The
+best mix refuses the fewest past withdrawals, then the fewest extra customers, and then has the least
+idle money, which is still what the past customers leave. If the limits leave too little room, the
+report lists the amounts that fail among the extra customers, and the exit code is still 0.
+
+"Room for more customers" is the largest margin, up to 100, at which a mix would refuse no extra
+customer. `--margin 0` shows it without changing the plan.
+
 ## Input
 Money is in whole units of one currency. The first file is a JSON list of machines, like
 [examples/machines.json](examples/machines.json):
@@ -68,6 +105,7 @@ Money is in whole units of one currency. The first file is a JSON list of machin
 | `refilled_on` | Optional: the date of any one refill. By default it's that of the first withdrawal |
 | `insured_limit` | The most cash that the machine may hold |
 | `current` | Optional: each cassette's `note` and `count` today, with a count of 0 if it's empty |
+| `margin` | Optional: this machine's safety margin in percent, with or without `--margin` |
 
 The method `largest_first` takes as many of each note as it can and never goes back, so with fifties
 and twenties it refuses sixty. `fewest_notes` finds the shortest combination, if there is any.
@@ -84,7 +122,8 @@ That can miss the best mix, as it did for 1 of 123 generated machines that neede
 
 On four cores, a year at a busy four-cassette machine (100,000 withdrawals) takes about ten seconds,
 and a million withdrawals at one machine take a minute or two. Twelve cassettes can take minutes, if
-their sizes differ or there are a dozen notes to choose from.
+their sizes differ or there are a dozen notes to choose from. A margin adds a second search, so it
+takes two to three times as long, or up to five times at a margin of 100.
 
 ## What's proved, and what's tested
 Proved for every input, in any run that finishes without a panic:
@@ -100,9 +139,15 @@ Proved for every input, in any run that finishes without a panic:
 - **Scores.** A mix's refusals and idle money are those of serving every customer in turn, from a
   fresh load in each period. The cash falls by what was asked for, less what was refused. Refusals
   count in every period. Idle money counts in just those that were found to be whole, or in all if
-  none was. Finding them is only tested.
+  none was. Finding them is only tested. Extra customers are served from what the past ones leave,
+  and change neither figure.
 - **The current mix.** The proposed mix never refuses more withdrawals than a valid current mix
-  does. It only differs from one if it refuses fewer, or as many with less idle money.
+  does. It only differs from one if it refuses fewer, or as many and fewer extra customers, or as
+  many of both with less idle money.
+- **A margin.** With one, the proposed mix never refuses more past withdrawals than the mix that's
+  proposed without one, whether or not every mix is tried.
+- **Room.** A mix's room is at least a margin just when it refuses no extra customer at that margin.
+  Who the extra customers are is only tested.
 - **Packing.** A proposed mix is whole bundles of the listed notes, within each cassette's capacity
   and the insured limit. Packing gives just the bundles that the search asks for, and turns them
   down only if no valid mix holds them.
@@ -115,14 +160,17 @@ Only tested, against a [slow model](src/model.tests) on small generated inputs:
 - That each row of the withdrawals file reaches its own machine, with its date, time and amount, and
   is split by that machine's refills.
 - Which periods are whole, what the report says about that, and the average over them.
-- That the search finds the best mix when it tries every possibility. The proofs would allow any
-  valid mix that's no worse than the current one, and an empty machine if there's no current one.
-- The tables of failing amounts, on schedule and after a missed refill.
+- Which margin a machine gets, and who its extra customers are.
+- That the search finds the best mix when it tries every possibility, with a margin or without. The
+  proofs would allow any valid mix that's no worse than the current one, an empty machine if there's
+  no current one, and a margin that changes nothing.
+- The tables of failing amounts: on schedule, among the extra customers and after a missed refill.
 - That every machine gets a report and a slip, with the right rows, totals and figures.
 
 Only tested, on generated inputs with no model:
 - That an amount is never misread, whatever marks its thousands and cents.
 - That one bundle more or fewer doesn't improve on the local search, or on a current mix it keeps.
+- That a margin of 0 doesn't change the plan.
 - That wherever a steady machine's records begin and end, it shows the same idle money, and runs dry
   on the same day if it misses a refill.
 
