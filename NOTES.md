@@ -1,12 +1,21 @@
 # Notes
 
+## Open question
+**Should a minimum be allowed to cost customers whom the current mix pays?** The ticket for
+`at_least` says that a current mix that falls short is replaced, and also that it's still valid.
+SPEC.md says that the proposed mix never refuses more than a valid current mix does (rule 5). The two
+clash when the best mix that meets the minimums refuses more past withdrawals than the current one.
+The ticket doesn't lift rule 5, so in just that case the current mix is kept: the report says "Keep
+the current mix." and lists what it's short of, and the slip is for that mix. To get the best mix
+that meets the minimums anyway, leave out the machine's `current`.
+
 ## Rules that must always hold
 1. A customer gets exactly the amount they asked for, or nothing.
 2. A payout uses only notes that are still in the machine.
 3. Every cassette is packed with whole bundles, and no more than it can hold.
 4. A machine is never loaded with more cash than it's insured for.
 5. The proposed mix never refuses more of the past withdrawals, in all periods, than a valid current
-   mix does.
+   mix does, even one that falls short of a minimum.
 6. A payout keeps to the machine's limit on notes, and nobody is refused whom its rule can pay.
 7. Each past withdrawal at a listed machine is replayed once, in order, in its own refill period.
 8. A packing slip shows the same mix as the machine's report.
@@ -18,6 +27,9 @@
 12. A given mix shows the same withdrawals refused and the same idle money at every margin, and with
     none.
 13. A mix's room is at least the margin just when it refuses no extra customer.
+14. Any new mix that's proposed meets every minimum, even where not every mix is tried.
+15. Minimums are only called impossible when no valid mix meets them.
+16. A machine with no minimum is planned and reported as if `at_least` didn't exist, and as fast.
 
 ## Other rules
 - The bank's machines pay by one of two rules, each with a limit on the notes in one payout: largest
@@ -52,8 +64,16 @@
   some. If none is whole, they all count toward idle money, and the report warns.
 - The average idle money is rounded down. Mixes are compared by the exact figure, so one may replace
   another that shows the same average.
-- A valid current mix is kept unless another is strictly better. One that isn't valid is shown with
-  the reason, and is replaced even by a mix that refuses more.
+- A valid current mix that meets the minimums is kept unless another is strictly better. One that
+  isn't valid is shown with the reason, and is replaced even by a mix that refuses more.
+- A valid current mix that falls short of a minimum is replaced, even by a mix with more idle money or
+  one that refuses more extra customers, but not by one that refuses more past withdrawals.
+- A minimum is a whole number from 0 to 1,000,000, and 0 or null means none. It counts notes and not
+  bundles, in all cassettes together, even in a current mix that isn't valid.
+- Only mixes that meet the minimums are tried and counted, with a margin or without, and it's their
+  number that decides whether every one is tried.
+- If no valid mix meets a machine's minimums, that's an error, even if it has a valid current mix. The
+  message names the first such machine.
 - A cassette may be left empty. Packing tries each cassette's current note first, but changing a
   note has no cost, so it may change two cassettes where one would do.
 - Failing amounts are listed by the day of their first refusal, then by how many customers came
