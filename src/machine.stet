@@ -5,7 +5,7 @@ import ./cash { Amount, Note, NoteCount, PositiveCount }
 import ./payout
 
 // A banknote that the cash center supplies, and the number of notes in one bundle of it.
-pub data Denomination { note: Note, bundle: PositiveCount }
+pub data Denomination { note: Note, bundle: PositiveCount, at_least: NoteCount? = none }
 
 // What one cassette is loaded with. An empty one has a count of 0.
 pub data Fill { note: Note, count: NoteCount }
@@ -86,9 +86,18 @@ pub fn Machine.with_default_margin(self, option: Margin?) -> Machine {
 
 pub fn Denomination.bundle_value(self) -> Int { @note * @bundle }
 
+// The fewest of this note to load, in all of the cassettes together.
+pub fn Denomination.minimum(self) -> NoteCount { @at_least else 0 }
+
+pub fn Denomination.fewest_bundles(self) -> Size { @minimum().ceil_div(@bundle) }
+
 pub fn Fill.value(self) -> Int { @note * @count }
 
 pub fn total_value(mix: [Fill]) -> Int { mix.sum(fill => fill.value()) }
+
+pub fn count_of(mix: [Fill], note: Note) -> Int {
+  mix.sum(fill => if fill.note == note { Int(fill.count) } else { 0 })
+}
 
 pub spec fn notes_of(mix: [Fill], note: Int) -> Int {
   mix.sum(fill => if fill.note == note { fill.count } else { 0 })
@@ -131,6 +140,11 @@ pub fn Machine.fault(self, mix: [Fill]) -> Fault? {
   }
 
   if total_value(mix) > @insured_limit { :over_insured_limit } else { none }
+}
+
+// The denominations that a mix has too few of, in order. That doesn't make it invalid.
+pub fn Machine.shortfalls(self, mix: [Fill]) -> List<Denomination> {
+  @denominations.filter(supplied => count_of(mix, supplied.note) < supplied.minimum())
 }
 
 // The number of notes in a bundle, or none if this note isn't supplied.

@@ -1,4 +1,4 @@
-import ./samples { mix_of, small_machine }
+import ./samples { mix_of, small_machine, with_minimums }
 
 const kiosk = `
   {"name": "Kiosk", "capacities": [30, 20], "refill_days": 7, "insured_limit": 900,
@@ -49,6 +49,32 @@ test "a margin is a whole number from 0 to 100, or is left out" {
   for wrong in ["-1", "101", "12.5", "1e99", `"20"`, "true", "[20]", "null"] {
     expect problem(with_margin(wrong)).contains("margin")
   }
+}
+
+fn with_at_least(written: Str) -> Text {
+  "[{kiosk.replace(`"bundle": 5`, `"bundle": 5, "at_least": ` + written)}]"
+}
+
+test "a minimum is a whole number from 0 to a million, and 0 or null is the same as none" {
+  for (written, minimum) in [("null", 0), ("0", 0), ("1", 1), ("1000000", 1_000_000)] {
+    [machine] = parse_fleet(with_at_least(written)) else panic("there's one machine")
+    expect machine.denominations.map(supplied => supplied.minimum()) == [0, minimum]
+  }
+
+  for wrong in ["-1", "1000001", "12.5", "1e99", "99999999999999999999", `"20"`, "true", "[20]"] {
+    expect problem(with_at_least(wrong)).contains("at_least")
+  }
+}
+
+test "a minimum counts a note in all cassettes, whether or not it's in whole bundles" {
+  machine = with_minimums(small_machine([30, 30]), [0, 25, 1])
+  short_of = [
+    [(20, 20), (20, 5)],
+    [(20, 24), (50, 1)],
+    [(10, 30), (50, 0)],
+    [(50, 10), (20, 30)],
+  ].map(fills => machine.shortfalls(mix_of(fills)).map(supplied => supplied.note))
+  expect short_of == [[50], [20], [20, 50], []]
 }
 
 test "a mix may reach each limit, but not pass it" {

@@ -5,6 +5,7 @@ import printf
 import system
 import ./history { History, Request }
 import ./machine { Machine, Margin, parse_fleet }
+import ./packing
 import ./plan
 import ./report
 import ./slip
@@ -38,7 +39,13 @@ claim never uses files except [files.read, io.save_or_print]
 
 fn read_machines(file: cli.File) -> List<Machine> {
   text = io.read(file.path()) catch e { fail Failure.bad_input("{e.unquoted()}") }
-  parse_fleet(text) catch e { fail Failure.bad_input("{file.text()}: {e}") }
+  fleet = parse_fleet(text) catch e { fail Failure.bad_input("{file.text()}: {e}") }
+  for machine in fleet {
+    if packing.can_meet_minimums(machine) { continue }
+    fail Failure.bad_input("{file.text()}: no valid mix meets every at_least of \"{machine.name}\"")
+  }
+
+  fleet
 }
 
 fn read_requests(file: cli.File) -> Map<Text, List<Request>> {

@@ -159,6 +159,26 @@ test "bad input exits with 2 before anything is planned" with scenarios {
   })
 }
 
+test "minimums that no valid mix meets exit with 2, and leave the slips alone" with scenarios {
+  with_tool(() => {
+    write_file("s.txt", "last week's slips")
+
+    // The first is over the insured limit, and the second needs a third cassette.
+    for (twenties, fifties) in [(0, 11), (11, 1)] {
+      write_file(
+        "m.json",
+        machines
+          .replace(`20, "bundle"`, `20, "at_least": ` + "{twenties}" + `, "bundle"`)
+          .replace(`50, "bundle"`, `50, "at_least": ` + "{fifties}" + `, "bundle"`),
+      )
+      expect run_command("m.json w.csv --slips s.txt")
+        == refusal(`m.json: no valid mix meets every at_least of "Kiosk"`)
+    }
+
+    expect read_file("s.txt") == "last week's slips"
+  })
+}
+
 test "a bad --margin exits with 2, even if no machine would use it" with scenarios {
   with_tool(() => {
     write_file("m.json", machines.replace(`"name"`, `"margin": 10, "name"`))

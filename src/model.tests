@@ -144,15 +144,33 @@ pub fn model_rank(machine: Machine, mix: [Fill], periods: [Period]) -> (Int, Int
   (refused, extras, idle)
 }
 
-// The lowest rank of any valid mix.
-pub fn model_best_rank(machine: Machine, periods: [Period]) -> (Int, Int, i128) {
+// The notes that a mix has fewer of than their `at_least`, each after that number.
+pub fn model_shortfalls(machine: Machine, mix: [Fill]) -> List<(Int, Int)> {
+  notes = mix.flat_map(fill => List.filled(fill.count, fill.note))
+  var shortfalls = List<(Int, Int)>()
+  for supplied in machine.denominations {
+    if supplied.at_least is some(fewest) and notes.count(note => note == supplied.note) < fewest {
+      shortfalls.push((fewest, supplied.note))
+    }
+  }
+
+  shortfalls
+}
+
+// Every valid mix that meets the minimums.
+pub fn model_candidates(machine: Machine) -> List<Mix> {
   var mixes: List<Mix> = [[]]
   for cassette in 0..machine.capacities.size {
     mixes = mixes.flat_map(mix => every_fill(machine, cassette).map(fill => mix + [fill]))
   }
 
-  valid = mixes.filter(mix => model_is_valid(machine, mix))
-  valid.map(mix => model_rank(machine, mix, periods)).min() else panic("an empty machine is valid")
+  mixes.filter(mix => model_is_valid(machine, mix) and model_shortfalls(machine, mix).is_empty())
+}
+
+// The lowest rank of any of those.
+pub fn model_best_rank(machine: Machine, periods: [Period]) -> (Int, Int, i128) {
+  model_candidates(machine).map(mix => model_rank(machine, mix, periods)).min()
+    else panic("the minimums are possible")
 }
 
 // An empty cassette is listed once.

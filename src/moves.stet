@@ -1,6 +1,6 @@
 // The orders that a local search starts from and moves to. All of them fit the machine.
-import ./machine { Machine }
-import ./packing { Order, fits }
+import ./machine { Machine, count_of }
+import ./packing { Order, fits, smallest_order }
 
 // A favored note starts with this many bundles for each one of the others.
 const favored_share = 6
@@ -9,9 +9,9 @@ const favored_share = 6
 const max_exchanged = 3
 
 // Full machines for each set of denominations that there are cassettes for: one that shares the
-// room evenly, and one that favors each note in the set. The empty set gives an empty machine.
+// room evenly, and one that favors each note in the set. The empty set gives just the minimums.
 pub fn starting_orders(machine: Machine) -> List<Order> {
-  var sets: List<Order> = [List.filled(machine.denominations.size, Size(0))]
+  var sets: List<Order> = [smallest_order(machine)]
   for kind in 0..machine.denominations.size {
     sets.append(sets.map(set => with_bundles(set, kind, 1)).filter(set => fits(machine, set)))
   }
@@ -26,14 +26,16 @@ pub fn starting_orders(machine: Machine) -> List<Order> {
   seeds.filter(seed => fits(machine, seed)).map(seed => scaled_up(machine, seed))
 }
 
-// What the machine is loaded with today, if that's known and valid.
+// What the machine is loaded with today, if that's known and valid. It's topped up to the minimums,
+// and is none if there's no room for that.
 pub fn current_order(machine: Machine) -> Order? {
   current = try machine.current
   if machine.fault(current) is not none { return none }
-  machine.denominations.map(supplied => {
-    notes = current.sum(fill => if fill.note == supplied.note { Int(fill.count) } else { 0 })
-    Size(notes / supplied.bundle)
+  order = machine.denominations.map(supplied => {
+    Size(max(count_of(current, supplied.note) / supplied.bundle - supplied.fewest_bundles(), 0))
   })
+
+  if fits(machine, order) { order } else { none }
 }
 
 // Adds to each of an order's notes in turn, by an eighth or so, until no more fits.

@@ -5,15 +5,28 @@ part packing_lemmas
 import ./cash { PositiveCount }
 import ./machine { Denomination, Fill, Machine, Mix, notes_of, total_value }
 
-// The number of bundles of each of a machine's denominations.
+// The number of bundles of each of a machine's denominations, beyond the fewest that meet its
+// minimum. So no order falls short.
 pub type Order = List<Size>
 
-// Whether these cassettes hold just the bundles that were ordered, of every denomination.
-spec fn has_order(machine: Machine, fills: [Fill], order: [Size]) -> Bool {
-  order.size == machine.denominations.size and every kind, supplied in machine.denominations {
-    notes_of(fills, supplied.note) == order[kind] * supplied.bundle
+// Whether these cassettes hold just this many bundles of every denomination.
+spec fn has_bundles(machine: Machine, fills: [Fill], bundles: [Size]) -> Bool {
+  bundles.size == machine.denominations.size and every kind, supplied in machine.denominations {
+    notes_of(fills, supplied.note) == bundles[kind] * supplied.bundle
   }
 }
+
+// Whether they hold just the bundles that the minimums take, and those that were ordered.
+spec fn has_order(machine: Machine, fills: [Fill], order: [Size]) -> Bool {
+  order.size == machine.denominations.size and every kind, supplied in machine.denominations {
+    notes_of(fills, supplied.note) == (supplied.fewest_bundles() + order[kind]) * supplied.bundle
+  }
+}
+
+// The order with nothing beyond the minimums.
+pub fn smallest_order(machine: Machine) -> Order { List.filled(machine.denominations.size, 0) }
+
+pub fn can_meet_minimums(machine: Machine) -> Bool { fits(machine, smallest_order(machine)) }
 
 // Returns none if the order is over the insured limit, or no arrangement holds it.
 pub fn pack(machine: Machine, order: Order) -> Mix? {
@@ -27,6 +40,8 @@ pub fn pack(machine: Machine, order: Order) -> Mix? {
   }
 
   var left = copy order
+  for kind, supplied in machine.denominations { left[kind] += supplied.fewest_bundles() }
+
   var mix =
     List.filled(machine.capacities.size, Fill { note: machine.denominations[0].note, count: 0 })
   if not fill_from(machine, 0, edit left, edit mix) { return none }
@@ -46,7 +61,7 @@ pub fn fits(machine: Machine, order: Order) -> Bool { pack(machine, order) is no
 fn fill_from(machine: Machine, cassette: Size, edit left: [Size], edit mix: [Fill]) -> Bool {
   proved require machine.holds(mix), cassette <= mix.size, left.size == machine.denominations.size
   claim machine.holds(mix), mix[..cassette] == (old mix)[..cassette]
-  claim if result { has_order(machine, mix[cassette..], old left) } else { left == old left }
+  claim if result { has_bundles(machine, mix[cassette..], old left) } else { left == old left }
   claim every other: Mix {
     if has_room(machine, machine.capacities[cassette..], other, old left) { result }
   }

@@ -1,5 +1,6 @@
 import ./machine { Denomination }
-import ./samples { mix_of, small_machine }
+import ./model { model_candidates }
+import ./samples { MachineSample, Minimums, mix_of, small_machine, with_minimums }
 
 test "a large order goes in the large cassette" {
   expect pack(small_machine([50, 20]), [2, 0, 5]) == mix_of([(50, 50), (10, 20)])
@@ -15,6 +16,21 @@ test "cassettes keep the notes that they hold now" {
   current = mix_of([(50, 30), (10, 30), (20, 30)])
   machine = Machine { ..small_machine([30, 30, 30]), current }
   expect pack(machine, [0, 2, 1]) == mix_of([(50, 10), (10, 0), (20, 20)])
+}
+
+test "an order comes on top of the minimums, which are rounded up to whole bundles" {
+  machine = with_minimums(small_machine([30, 30]), [0, 0, each(21, 30)])
+  expect pack(machine, [0, 0, 0]) == mix_of([(10, 0), (50, 30)])
+  expect pack(machine, [0, 0, 1]) == mix_of([(50, 30), (50, 10)])
+  expect pack(machine, [1, 0, 1]) is none
+}
+
+test "minimums are impossible just when the model finds no valid mix that meets them" (
+  sample: MachineSample,
+  minimums: Minimums,
+) {
+  machine = sample.machine_with(minimums)
+  expect can_meet_minimums(machine) == not model_candidates(machine).is_empty()
 }
 
 type Capacity = Int where 1 <= it <= 45

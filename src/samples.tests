@@ -22,6 +22,16 @@ pub fn small_machine(
   }
 }
 
+// Gives each of a machine's denominations its minimum, in order.
+pub fn with_minimums(take machine: Machine, minimums: [Int]) -> Machine {
+  machine.denominations = List.filled_by(machine.denominations.size, kind => Denomination {
+    ..machine.denominations[kind],
+    at_least: minimums[kind],
+  })
+
+  machine
+}
+
 // Each pair is a note and how many of it a cassette holds.
 pub fn mix_of(fills: [(Int, Int)]) -> Mix { fills.map(((note, count)) => Fill { note, count }) }
 
@@ -77,7 +87,7 @@ pub type MachineSample {
 pub fn MachineSample.machine(self) -> Machine {
   kinds = List.filled_by(3, i => Denomination { note: [20, 50, 10][i], bundle: @bundle_sizes[i] })
   var current = @cassettes.map(cassette => {
-    Denomination { note, bundle } = kinds[cassette.kind]
+    Denomination { note, bundle, .. } = kinds[cassette.kind]
     Fill { note, count: min(cassette.bundles, cassette.capacity / bundle) * bundle }
   })
 
@@ -92,6 +102,15 @@ pub fn MachineSample.machine(self) -> Machine {
     insured_limit: @insured_tens * 10,
     current: if @current is :unknown { none } else { current },
   }
+}
+
+type Minimum = Int where 0 <= it <= 5
+
+// For generated tests: a minimum for each note of a MachineSample. They may be impossible.
+pub type Minimums = [Minimum?; 3]
+
+pub fn MachineSample.machine_with(self, minimums: Minimums) -> Machine {
+  with_minimums(@machine(), minimums.map(minimum => Int(minimum else 0)))
 }
 
 // A number of days after some fixed date.

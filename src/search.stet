@@ -5,7 +5,7 @@ import parallel
 import ./history { Period, Withdrawal }
 import ./machine { Machine }
 import ./moves
-import ./packing { Order, fits, pack }
+import ./packing { Order, fits, pack, smallest_order }
 import ./replay { Score }
 
 // Every order is tried if that means replaying no more than this many withdrawals, which takes a
@@ -32,6 +32,7 @@ type Search {
   scores: Map<Order, Score> = Map(),
 }
 
+// The machine's minimums have to be possible.
 pub fn best_order(
   machine: Machine,
   periods: [Period],
@@ -69,7 +70,7 @@ pub fn best_order_with_extras(
 // Counts like an odometer. Once an order doesn't fit, no larger one does, so that wheel rolls over.
 // Returns none if there are more than `max_orders`.
 fn every_order(machine: Machine, max_orders: Size) -> List<Order>? {
-  var order = List.filled(machine.denominations.size, Size(0))
+  var order = smallest_order(machine)
   var orders: List<Order> = [order], kind = 0
   while kind < order.size {
     if orders.size > max_orders { return none }
@@ -92,7 +93,7 @@ fn Search.explore(edit self) -> Trial {
   finalists = @ranked(swept)
   var polished = finalists.first_items(finalist_count).map(finalist => @polish(finalist).order)
 
-  // The current mix is kept unless it's beaten, so it has to be polished however it ranks.
+  // The current mix may be kept unless it's beaten, so it has to be polished however it ranks.
   if moves.current_order(@machine) is some(current) {
     polished.push(@polish(@best_of([current])).order)
   }

@@ -1,8 +1,13 @@
 import random
 import ./machine { Denomination, Margin }
 import ./margin { extra_customers }
+import ./model { model_best_rank, model_candidates, model_rank, model_shortfalls }
+import ./packing { can_meet_minimums }
 import ./payout
-import ./samples { Demand, MachineSample, mix_of, periods_of, periods_of_tens, small_machine }
+import ./samples {
+  Demand, MachineSample, Minimums, mix_of, periods_of, periods_of_tens, small_machine,
+  with_minimums,
+}
 
 fn score_of(
   machine: Machine,
@@ -197,6 +202,55 @@ test "a margin of 0 finds the same order, and an order that both searches try co
   found = best_order_with_extras(machine, periods, extra_customers(machine, periods, 50), without)
   expect Set.of(found.tried).has_all(Set.of(without.tried + [found.order]))
   expect found.effort.mixes_tried == Set.of(found.tried).size
+}
+
+test "just the mixes that meet the minimums are tried, and the best of them is found" (
+  sample: MachineSample,
+  minimums: Minimums,
+  demand: Demand,
+) {
+  machine = sample.machine_with(minimums)
+  if not can_meet_minimums(machine) { return }
+  periods = periods_of_tens(demand, machine.refill_days)
+  outcome = best_order(machine, periods)
+  best = pack(machine, outcome.order) else panic("the order fits")
+  expect model_rank(machine, best, periods) == model_best_rank(machine, periods)
+
+  // Mixes with the same notes in other cassettes count once.
+  loads = model_candidates(machine)
+    .map(mix => mix.flat_map(fill => List.filled(fill.count, fill.note)).sorted())
+  expect outcome.effort == Effort { mixes_tried: Set.of(loads).size, is_exhaustive: true }
+}
+
+test "the local search keeps to the minimums, and no neighbor improves on it" (
+  sample: MachineSample,
+  minimums: Minimums,
+  demand: Demand,
+  margin: Margin,
+) {
+  machine = sample.machine_with(minimums)
+  if not can_meet_minimums(machine) { return }
+  periods = periods_of_tens(demand, machine.refill_days)
+  extras = extra_customers(machine, periods, margin)
+  without = best_order(machine, periods, budget: 0)
+  found = best_order_with_extras(machine, periods, extras, without)
+  expect_no_better_neighbor(machine, periods, without.order)
+  expect_no_better_neighbor(machine, periods, found.order, extras)
+  for order in found.tried {
+    expect pack(machine, order) is some(mix) and model_shortfalls(machine, mix).is_empty()
+  }
+}
+
+test "with minimums, the local search finds the best score on the busy machines too" {
+  machine = with_minimums(
+    small_machine([120, 100, 80], each(3500, 5000, 20_000), each(payout.Method.all)),
+    each([0, 0, 55], [115, 0, 0], [1, 45, 1]),
+  )
+
+  periods = busy_periods(each(1..4))
+  local = best_order(machine, periods, budget: 0).order
+  expect score_of(machine, periods, local)
+    == score_of(machine, periods, best_order(machine, periods).order)
 }
 
 test "every order is listed, unless there are too many" {
