@@ -120,6 +120,10 @@ pub spec fn Machine.allows(self, mix: [Fill]) -> Bool {
   @holds(mix) and mix.sum(fill => fill.note * fill.count) <= @insured_limit
 }
 
+pub spec fn Machine.meets_minimums(self, mix: [Fill]) -> Bool {
+  every supplied in @denominations { notes_of(mix, supplied.note) >= (supplied.at_least else 0) }
+}
+
 // Cassettes are counted from 0.
 pub type Fault =
   | over_capacity(cassette: Size)

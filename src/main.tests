@@ -5,11 +5,14 @@ import server/scenarios {
   write_file,
 }
 import ./machine { Margin }
-import ./model { model_best_rank, model_is_valid, model_periods, model_rank }
-import ./model_output {
-  model_comparison, model_coverage, model_margin_line, model_slip, model_tables, plain_lines,
+import ./model {
+  model_best_rank, model_candidates, model_is_valid, model_periods, model_rank, model_shortfalls,
 }
-import ./samples { Day, MachineSample, Visits, csv_header, date_after }
+import ./model_output {
+  model_comparison, model_coverage, model_margin_line, model_shortfall_lines, model_slip,
+  model_tables, plain_lines,
+}
+import ./samples { Day, MachineSample, Minimums, Visits, csv_header, date_after }
 
 const machines = `
   [{"name": "Kiosk", "capacities": [10, 10], "refill_days": 2, "insured_limit": 500,
@@ -269,7 +272,14 @@ test "the README's run with a margin shows what it costs" with scenarios {
   })
 }
 
-data Site { sample: MachineSample, refill_day: Day?, visits: Visits, margin: Margin? }
+data Site {
+  sample: MachineSample,
+  minimums: Minimums,
+  refill_day: Day?,
+  visits: Visits,
+  margin: Margin?,
+}
+
 type Sites = List<Site> where 1 <= it.size <= 2
 type FewRows = Int where 1 <= it <= 4
 
@@ -287,12 +297,11 @@ test "each machine's report and slip show the same best mix, with the model's fi
   var reports = List<Text>(), slips = List<Text>()
   for i, site in sites {
     refilled_on = site.refill_day.map(day => date_after(first_date, day))
-    var machine = Machine {
-      ..site.sample.machine(),
-      name: "Site {i}",
-      refilled_on,
-      margin: site.margin,
-    }
+
+    // Impossible minimums end a run, and have tests of their own.
+    var sample = site.sample.machine_with(site.minimums)
+    if model_candidates(sample).is_empty() { sample = site.sample.machine() }
+    var machine = Machine { ..sample, name: "Site {i}", refilled_on, margin: site.margin }
 
     fleet.push(machine)
     if site.margin is none { machine.margin = option }
@@ -304,7 +313,10 @@ test "each machine's report and slip show the same best mix, with the model's fi
     // Several mixes may be equally good, so the program chooses one and the model judges it.
     mix = plan.propose(machine, periods).mix
     expect model_is_valid(machine, mix)
-    expect model_rank(machine, mix, periods) == model_best_rank(machine, periods)
+    rank = model_rank(machine, mix, periods)
+    best = model_best_rank(machine, periods)
+    is_short = not model_shortfalls(machine, mix).is_empty()
+    expect if is_short { machine.current == mix and rank.0 < best.0 } else { rank == best }
 
     span = "{date_after(first_date, days[0])} to {date_after(first_date, days[days.size - 1])}"
     interval = machine.refill_days.with_noun("day")
@@ -314,6 +326,7 @@ test "each machine's report and slip show the same best mix, with the model's fi
     reports.append(model_margin_line(machine, periods))
     reports.append(model_comparison(machine, mix, periods))
     if machine.current == mix { reports.push("Keep the current mix.") }
+    reports.append(model_shortfall_lines(machine))
     if machine.margin is not none {
       plain = plan.propose(Machine { ..machine, margin: none }, periods).mix
       loaded = plain.sum(fill => fill.note * fill.count)

@@ -4,7 +4,7 @@ import ./history { Period }
 import ./machine { Fill, Machine, Mix }
 import ./model {
   model_extras, model_extras_refused, model_failing_amounts, model_failing_extras,
-  model_idle_periods, model_room, model_score, model_whole_periods,
+  model_idle_periods, model_room, model_score, model_shortfalls, model_whole_periods,
 }
 
 // The lines that aren't blank, with one space between words.
@@ -85,6 +85,14 @@ pub fn model_comparison(machine: Machine, proposed: Mix, periods: [Period]) -> L
   }
 
   lines
+}
+
+// A line for each note that the current mix is short of.
+pub fn model_shortfall_lines(machine: Machine) -> List<Text> {
+  current = machine.current else return []
+  model_shortfalls(machine, current).map(((fewest, note)) => {
+    "The current mix has fewer than {numbers([fewest])} x {numbers([note])}s."
+  })
 }
 
 // The end of a report, which says what fails first.

@@ -27,6 +27,7 @@ spec fn serves_better(
   spared > 0 or (spared == 0 and (extras_spared > 0 or (extras_spared == 0 and saved > 0)))
 }
 
+// The machine's minimums have to be possible.
 pub fn propose(machine: Machine, periods: [Period]) -> Proposal {
   claim machine.allows(result.mix)
   claim if machine.current is some(now) and machine.allows(now) {
@@ -38,10 +39,13 @@ pub fn propose(machine: Machine, periods: [Period]) -> Proposal {
   claim refusal_count(Stock(result.mix).piles, machine.payout, periods)
     <= refusal_count(Stock(result.without_margin).piles, machine.payout, periods)
 
-  // A valid current mix is only replaced by one that refuses fewer past customers, or as many and
-  // fewer extra ones, or as many of both with less idle cash. This doesn't rely on `score` or
-  // `beats`.
-  claim if machine.current is some(now) and machine.allows(now) and result.mix != now {
+  // A valid current mix that meets the minimums is only replaced by one that refuses fewer past
+  // customers, or as many and fewer extra ones, or as many of both with less idle cash. This
+  // doesn't rely on `score` or `beats`.
+  claim if machine.current is some(now)
+      and machine.allows(now)
+      and machine.meets_minimums(now)
+      and result.mix != now {
     serves_better(
       Stock(result.mix).piles,
       Stock(now).piles,
@@ -61,7 +65,13 @@ pub fn propose(machine: Machine, periods: [Period]) -> Proposal {
 
   extras = extra_customers(machine, periods, margin)
   second = search.best_order_with_extras(machine, periods, extras, outcome)
-  found = better_of(without_margin, packed(machine, second), machine, periods, extras)
+  var found = packed(machine, second)
+
+  // If the mix without a margin falls short, it's the current one, which is weighed below.
+  if machine.shortfalls(without_margin).is_empty() {
+    found = better_of(without_margin, found, machine, periods, extras)
+  }
+
   Proposal {
     mix: better_of_current_and(found, machine, periods, extras),
     without_margin,
@@ -91,7 +101,14 @@ fn better_of_current_and(
 ) -> Mix {
   current = machine.current else return found
   if machine.fault(current) is not none { return found }
-  better_of(current, found, machine, periods, extras)
+  if machine.shortfalls(current).is_empty() {
+    return better_of(current, found, machine, periods, extras)
+  }
+
+  // A mix that falls short is still valid, so what replaces it mustn't refuse more past customers.
+  costs_customers =
+    score(machine, found, periods).refused > score(machine, current, periods).refused
+  if costs_customers { current } else { found }
 }
 
 // A tie goes to `kept`.

@@ -1,7 +1,12 @@
 import ./machine { Fill, Margin }
-import ./model { model_best_rank, model_is_valid, model_rank, model_score }
+import ./model {
+  model_best_rank, model_candidates, model_is_valid, model_rank, model_score, model_shortfalls,
+}
 import ./payout
-import ./samples { Demand, MachineSample, mix_of, periods_of, periods_of_tens, small_machine }
+import ./samples {
+  Demand, MachineSample, Minimums, mix_of, periods_of, periods_of_tens, small_machine,
+  with_minimums,
+}
 
 test "fifties are left out when they'd stop a machine from paying sixty" {
   var machine = small_machine([30, 30], method: :largest_first)
@@ -45,6 +50,25 @@ test "no number of extra customers is worth one past customer" {
   // Fifties would pay all four extra customers, but not the twenty.
   machine = Machine { ..small_machine([30]), margin: 80 }
   expect propose(machine, periods_of([[100, 100, 100, 200, 20]])).mix == mix_of([(20, 30)])
+}
+
+test "a current mix that falls short is replaced, even by one with more idle money" {
+  machine = Machine { ..small_machine([30]), current: mix_of([(20, 20)]), margin: each(none, 0) }
+  expect propose(with_minimums(machine, [0, 21, 0]), periods_of([[200, 200]])).mix
+    == mix_of([(20, 30)])
+}
+
+test "it's kept if meeting the minimums would refuse more past customers" {
+  current = mix_of([(20, 20)])
+  machine = Machine { ..small_machine([30]), current, margin: each(none, 0, 100) }
+  proposal = propose(with_minimums(machine, [0, 0, 1]), periods_of([[60, 100]]))
+  expect proposal.mix == current and proposal.without_margin == current
+}
+
+test "it isn't kept for the sake of extra customers" {
+  machine = Machine { ..small_machine([30]), current: mix_of([(20, 30)]), margin: 100 }
+  expect propose(with_minimums(machine, [1, 0, 0]), periods_of([[100, 200]])).mix
+    == mix_of([(10, 30)])
 }
 
 type Capacity = Int where 5 <= it <= 35
@@ -110,4 +134,31 @@ test "a margin costs no past customer, and a margin of 0 changes nothing" (
   expect padded.without_margin == plain.mix and padded.effort == plain.effort
   expect model_score(machine, padded.mix, periods).0 <= model_score(machine, plain.mix, periods).0
   expect propose(Machine { ..machine, margin: 0 }, periods) == plain
+}
+
+test "the best mix that meets the minimums is proposed, unless the current one refuses fewer" (
+  sample: MachineSample,
+  minimums: Minimums,
+  demand: Demand,
+  margin: Margin?,
+) {
+  plain = sample.machine_with(minimums)
+  if model_candidates(plain).is_empty() { return }
+  machine = Machine { ..plain, margin }
+  periods = periods_of_tens(demand, machine.refill_days)
+  best = model_best_rank(machine, periods)
+  proposal = propose(machine, periods)
+  expect proposal.without_margin == propose(plain, periods).mix
+
+  if machine.current is some(current) and model_is_valid(machine, current) {
+    now = model_rank(machine, current, periods)
+    if now.0 < best.0 or (now == best and model_shortfalls(machine, current).is_empty()) {
+      expect proposal.mix == current
+      return
+    }
+  }
+
+  expect model_is_valid(machine, proposal.mix)
+  expect model_shortfalls(machine, proposal.mix).is_empty()
+  expect model_rank(machine, proposal.mix, periods) == best
 }

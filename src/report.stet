@@ -103,6 +103,11 @@ fn verdict(machine: Machine, proposal: Proposal) -> Text {
     } else if current == proposal.mix {
       text.add("Keep the current mix.\n")
     }
+
+    for supplied in machine.shortfalls(current) {
+      minimum = Fill { note: supplied.note, count: supplied.minimum() }
+      text.add("The current mix has fewer than {fill_text(minimum)}.\n")
+    }
   }
 
   tried = proposal.effort.mixes_tried.with_noun("mix", "mixes")

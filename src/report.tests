@@ -2,7 +2,7 @@ import ./history { Request }
 import ./machine { Denomination }
 import ./model_output { plain_lines }
 import ./plan
-import ./samples { date_after, mix_of, small_machine }
+import ./samples { date_after, mix_of, small_machine, with_minimums }
 
 // Each pair is a number of days after a refill, and an amount.
 fn report_on(machine: Machine, visits: [(Int, Int)]) -> List<Text> {
@@ -58,4 +58,19 @@ test "a margin's counts have commas for thousands" {
   expect lines[3] == "Margin: 100% more customers in each period, 1,200 in all."
   expect lines.has("Extra customers refused 1,200")
   expect lines.has("With no margin it would load 12,000.")
+}
+
+test "a current mix that's kept for its customers still shows what it's short of" {
+  machine = Machine {
+    ..small_machine([1000], insured_limit: 2_000_000),
+    denominations: [20, 2000].map(note => Denomination { note, bundle: 10 }),
+    current: mix_of([(20, 10)]),
+  }
+
+  expect report_on(with_minimums(machine, [0, 1000]), [(0, 60)])[7..11] == [
+    "Withdrawals refused 0 0",
+    "Keep the current mix.",
+    "The current mix has fewer than 1,000 x 2,000s.",
+    "Tried 1 mix, which is every possibility.",
+  ]
 }
