@@ -1,14 +1,6 @@
 // The owner's worked examples of planning with a safety margin.
-import server/scenarios { CommandResult, run_command }
-import ./main
-
-fn expect_run(options: Str, fleet: Str, rows: Str, output: Str = "", error: Str = "") {
-  exit_code: u8 = if error.is_empty() { 0 } else { 2 }
-  scenarios.run(main.main, autostart: false, files: [("m.json", fleet), ("w.csv", rows)], () => {
-    expect run_command("m.json w.csv {options}")
-      == CommandResult { exit_code, stdout: output, stderr: error }
-  })
-}
+import server/scenarios
+import ./worked_runs { expect_run }
 
 const quay_rows = """
   machine,date,amount
