@@ -148,6 +148,8 @@ pub fn Machine.fault(self, mix: [Fill]) -> Fault? {
 
 // The denominations that a mix has too few of, in order. That doesn't make it invalid.
 pub fn Machine.shortfalls(self, mix: [Fill]) -> List<Denomination> {
+  claim result.is_empty() == @meets_minimums(mix)
+
   @denominations.filter(supplied => count_of(mix, supplied.note) < supplied.minimum())
 }
 

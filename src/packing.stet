@@ -23,20 +23,45 @@ spec fn has_order(machine: Machine, fills: [Fill], order: [Size]) -> Bool {
   }
 }
 
+// Whether they hold at least that many.
+spec fn covers_order(machine: Machine, fills: [Fill], order: [Size]) -> Bool {
+  order.size == machine.denominations.size and every kind, supplied in machine.denominations {
+    notes_of(fills, supplied.note) >= (supplied.fewest_bundles() + order[kind]) * supplied.bundle
+  }
+}
+
 // The order with nothing beyond the minimums.
 pub fn smallest_order(machine: Machine) -> Order { List.filled(machine.denominations.size, 0) }
 
-pub fn can_meet_minimums(machine: Machine) -> Bool { fits(machine, smallest_order(machine)) }
+pub fn can_meet_minimums(machine: Machine) -> Bool {
+  // Minimums are called impossible just when no valid mix meets them.
+  claim every mix: Mix {
+    if machine.allows(mix) and machine.meets_minimums(mix) { result }
+  }
+
+  claim if result {
+    any mix: Mix { machine.allows(mix) and machine.meets_minimums(mix) }
+  }
+
+  order = smallest_order(machine)
+  prove every mix: Mix {
+    if machine.allows(mix) and machine.meets_minimums(mix) { covers_order(machine, mix, order) }
+  } by {
+    minimums_take_whole_bundles(machine, mix, order)
+  }
+
+  fits(machine, order)
+}
 
 // Returns none if the order is over the insured limit, or no arrangement holds it.
 pub fn pack(machine: Machine, order: Order) -> Mix? {
   require order.size == machine.denominations.size
-  claim if result is some(packed) { machine.allows(packed) }
+  claim if result is some(packed) { machine.allows(packed) and machine.meets_minimums(packed) }
   claim if result is some(packed) { has_order(machine, packed, order) }
 
-  // An order is only turned down if no valid mix holds it.
+  // An order is only turned down if no valid mix holds it, even among other bundles.
   claim every other: Mix {
-    if machine.allows(other) and has_order(machine, other, order) { result is not none }
+    if machine.allows(other) and covers_order(machine, other, order) { result is not none }
   }
 
   var left = copy order
@@ -46,10 +71,11 @@ pub fn pack(machine: Machine, order: Order) -> Mix? {
     List.filled(machine.capacities.size, Fill { note: machine.denominations[0].note, count: 0 })
   if not fill_from(machine, 0, edit left, edit mix) { return none }
   prove every other: Mix {
-    if machine.allows(other) and has_order(machine, other, order) { machine.allows(mix) }
+    if machine.allows(other) and covers_order(machine, other, order) { machine.allows(mix) }
   } by {
     value_goes_by_notes(machine, other)
     value_goes_by_notes(machine, mix)
+    more_notes_are_worth_more(machine.denominations, mix, other)
   }
 
   if total_value(mix) <= machine.insured_limit { mix } else { none }

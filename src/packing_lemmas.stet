@@ -57,6 +57,17 @@ proof fn value_goes_by_notes(machine: Machine, fills: [Fill]) {
   }
 }
 
+proof fn more_notes_are_worth_more(kinds: [Denomination], fewer: [Fill], more: [Fill]) {
+  require every supplied in kinds {
+    notes_of(fewer, supplied.note) <= notes_of(more, supplied.note)
+  }
+
+  claim kinds.sum(supplied => supplied.note * notes_of(fewer, supplied.note))
+    <= kinds.sum(supplied => supplied.note * notes_of(more, supplied.note))
+
+  if kinds.size > 0 { more_notes_are_worth_more(kinds[1..], fewer, more) }
+}
+
 proof fn value_of_first_fill(kinds: [Denomination], fills: [Fill]) {
   require fills.size > 0
   claim kinds.sum(supplied => supplied.note * notes_of(fills, supplied.note))
@@ -158,4 +169,27 @@ proof fn rest_has_note(
   }
 
   claim after * supplied.bundle <= notes_of(fills[1..], supplied.note)
+}
+
+// A valid mix can't meet a minimum with part of a bundle, so rounding up rules no mix out.
+proof fn minimums_take_whole_bundles(machine: Machine, mix: [Fill], smallest: [Size]) {
+  require machine.holds(mix), machine.meets_minimums(mix)
+  require smallest.size == machine.denominations.size, every bundles in smallest { bundles == 0 }
+  claim covers_order(machine, mix, smallest)
+
+  prove every supplied in machine.denominations {
+    notes_of(mix, supplied.note) >= supplied.fewest_bundles() * supplied.bundle
+  } by {
+    notes_are_whole_bundles(mix, supplied)
+  }
+}
+
+proof fn notes_are_whole_bundles(fills: [Fill], supplied: Denomination) {
+  require every fill in fills {
+    fill.note != supplied.note or fill.count % supplied.bundle == 0
+  }
+
+  claim notes_of(fills, supplied.note) % supplied.bundle == 0
+
+  if fills.size > 0 { notes_are_whole_bundles(fills[1..], supplied) }
 }

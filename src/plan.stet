@@ -35,6 +35,10 @@ pub fn propose(machine: Machine, periods: [Period]) -> Proposal {
       <= refusal_count(Stock(now).piles, machine.payout, periods)
   }
 
+  // Any new mix meets every minimum, and so does the one that it would load with no margin.
+  claim machine.meets_minimums(result.mix) or machine.current == result.mix
+  claim machine.meets_minimums(result.without_margin) or machine.current == result.without_margin
+
   // A margin never costs a past customer.
   claim refusal_count(Stock(result.mix).piles, machine.payout, periods)
     <= refusal_count(Stock(result.without_margin).piles, machine.payout, periods)
@@ -99,6 +103,12 @@ fn better_of_current_and(
   periods: [Period],
   extras: [List<Withdrawal>],
 ) -> Mix {
+  // A current mix that falls short is only kept if what was found refuses more past customers.
+  claim if result != found and not machine.meets_minimums(result) {
+    refusal_count(Stock(result).piles, machine.payout, periods)
+      < refusal_count(Stock(found).piles, machine.payout, periods)
+  }
+
   current = machine.current else return found
   if machine.fault(current) is not none { return found }
   if machine.shortfalls(current).is_empty() {
