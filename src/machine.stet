@@ -89,7 +89,11 @@ pub fn Denomination.bundle_value(self) -> Int { @note * @bundle }
 // The fewest of this note to load, in all of the cassettes together.
 pub fn Denomination.minimum(self) -> NoteCount { @at_least else 0 }
 
-pub fn Denomination.fewest_bundles(self) -> Size { @minimum().ceil_div(@bundle) }
+pub fn Denomination.fewest_bundles(self) -> Size {
+  // Every packing asks this, so a note with no minimum is spared the division.
+  at_least = @at_least else return 0
+  at_least.ceil_div(@bundle)
+}
 
 pub fn Fill.value(self) -> Int { @note * @count }
 
