@@ -42,3 +42,13 @@ expect_line report 'Extra customers refused +2,920 +0'
 expect_line report 'Room for more customers +0% +20%'
 expect_line report 'With no margin it would load 121,000\.'
 expect_line slips 'Total +[0-9,]+ +145,000'
+
+sed 's/"note": 100, "bundle": 100/&, "at_least": 1050/' machines.json > minimums.json
+"$PROGRAM" minimums.json withdrawals.csv --slips slips > report
+
+# That takes 1,100 hundreds, and the amounts below a hundred take another 36,400 a week.
+expect_line report 'Withdrawals refused +14,600 +0'
+expect_line report 'Cash loaded +240,000 +147,000'
+expect_line report 'The current mix has fewer than 1,050 x 100s\.'
+expect_line report 'Tried .* mixes, which is not every possibility\.'
+expect_line slips '[1-4] +100 +11 x 100 +1,100 +110,000'
