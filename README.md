@@ -91,6 +91,30 @@ report lists the amounts that fail among the extra customers, and the exit code 
 "Room for more customers" is the largest margin, up to 100, at which a mix would refuse no extra
 customer. `--margin 0` shows it without changing the plan.
 
+## A minimum of a note
+The best mix may have no large notes, or none of the tens that a sign promises. To carry some anyway,
+give that denomination an `at_least`:
+
+    {"note": 50, "bundle": 100, "at_least": 250}
+
+That's the fewest of the note to load at a refill, in all of the machine's cassettes together, so
+here it means three bundles or more. It's a whole number from 0 to 1,000,000, and 0 or null is the
+same as leaving it out.
+
+The proposed mix is then the best of those that meet all of the machine's minimums, so it may have
+more idle money, or refuse a customer. "Tried" counts only those mixes. Minimums apply with a margin
+too, and to what it would load with no margin. If no valid mix meets them, the command exits with 2
+before any report.
+
+The report has a line for each note that the current mix is short of:
+
+    The current mix has fewer than 250 x 50s.
+
+Such a mix is replaced, even by one with more idle money. There's one exception, since a proposal
+never refuses more past withdrawals than a valid current mix does. If the best mix that was found to
+meet the minimums would, the report says "Keep the current mix." above those lines, and **the slip is
+for the current mix, which falls short**. To meet the minimums at that cost, leave out `current`.
+
 ## Input
 Money is in whole units of one currency. The first file is a JSON list of machines, like
 [examples/machines.json](examples/machines.json):
@@ -99,7 +123,7 @@ Money is in whole units of one currency. The first file is a JSON list of machin
 |-|-|
 | `name` | The machine's name, spelled as in the withdrawals |
 | `capacities` | How many notes each cassette holds |
-| `denominations` | Each `note` that may be loaded, and how many make a `bundle` |
+| `denominations` | Each `note` that may be loaded, how many make a `bundle`, and optionally `at_least` how many to load |
 | `payout` | The `method` that picks notes, and the `max_notes` in one payout |
 | `refill_days` | The days between refills |
 | `refilled_on` | Optional: the date of any one refill. By default it's that of the first withdrawal |
@@ -122,8 +146,9 @@ That can miss the best mix, as it did for 1 of 123 generated machines that neede
 
 On four cores, a year at a busy four-cassette machine (100,000 withdrawals) takes about ten seconds,
 and a million withdrawals at one machine take a minute or two. Twelve cassettes can take minutes, if
-their sizes differ or there are a dozen notes to choose from. A margin adds a second search, so it
-takes two to three times as long, or up to five times at a margin of 100.
+their sizes differ or there are a dozen notes to choose from, and so can finding that a dozen minimums
+are impossible. A margin adds a second search, so it takes two to three times as long, or up to five
+times at a margin of 100.
 
 ## What's proved, and what's tested
 Proved for every input, in any run that finishes without a panic:
@@ -142,15 +167,19 @@ Proved for every input, in any run that finishes without a panic:
   none was. Finding them is only tested. Extra customers are served from what the past ones leave,
   and change neither figure.
 - **The current mix.** The proposed mix never refuses more withdrawals than a valid current mix
-  does. It only differs from one if it refuses fewer, or as many and fewer extra customers, or as
-  many of both with less idle money.
+  does. It only differs from one that meets the minimums if it refuses fewer, or as many and fewer
+  extra customers, or as many of both with less idle money.
+- **Minimums.** A proposed mix meets every minimum unless it's the current mix, whether or not every
+  mix is tried. So does the mix that it would load with no margin. The check for impossible minimums
+  fails just when no valid mix meets them. That the command then exits with 2, and that a current mix
+  that falls short is replaced when it should be, are only tested.
 - **A margin.** With one, the proposed mix never refuses more past withdrawals than the mix that's
   proposed without one, whether or not every mix is tried.
 - **Room.** A mix's room is at least a margin just when it refuses no extra customer at that margin.
   Who the extra customers are is only tested.
 - **Packing.** A proposed mix is whole bundles of the listed notes, within each cassette's capacity
-  and the insured limit. Packing gives just the bundles that the search asks for, and turns them
-  down only if no valid mix holds them.
+  and the insured limit. Packing gives just the bundles that the minimums take and the search adds,
+  and turns them down only if no valid mix holds them.
 - **Slips.** A slip is only made from a valid mix, and from the same machine and mix as its report.
   The proof stops at what the two are given, and doesn't cover their text.
 - **Output.** A file is only saved after the system has said that it isn't the one that the output
@@ -162,8 +191,10 @@ Only tested, against a [slow model](src/model.tests) on small generated inputs:
 - Which periods are whole, what the report says about that, and the average over them.
 - Which margin a machine gets, and who its extra customers are.
 - That the search finds the best mix when it tries every possibility, with a margin or without. The
-  proofs would allow any valid mix that's no worse than the current one, an empty machine if there's
-  no current one, and a margin that changes nothing.
+  proofs would allow any valid mix that's no worse than the current one, a machine with just its
+  minimums if there's no current mix, and a margin that changes nothing.
+- That just the mixes that meet the minimums are counted when it tries every possibility, when a
+  current mix that falls short is kept, and which notes the report says that it's short of.
 - The tables of failing amounts: on schedule, among the extra customers and after a missed refill.
 - That every machine gets a report and a slip, with the right rows, totals and figures.
 
