@@ -150,7 +150,6 @@ proof fn rest_has_room(
   prove every i, supplied in machine.denominations {
     after[i] * supplied.bundle <= notes_of(fills[1..], supplied.note)
   } by {
-    prove if fills[0].note == supplied.note and fills[0].count > 0 and before[i] > 0 { i == kind }
     rest_has_note(fills, supplied, capacities[0], before[i], after[i])
   }
 }
