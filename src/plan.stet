@@ -64,6 +64,9 @@ pub fn propose(machine: Machine, periods: [Period]) -> Proposal {
   plain = Machine { ..machine, margin: none }
   outcome = search.best_order(plain, periods)
   without_margin = better_of_current_and(packed(plain, outcome), plain, periods, extras: [])
+
+  // Dropping the margin leaves the minimums as they are.
+  prove machine.meets_minimums(without_margin) or machine.current == without_margin
   margin = machine.margin
     else return Proposal { mix: without_margin, without_margin, effort: outcome.effort }
 
@@ -76,6 +79,8 @@ pub fn propose(machine: Machine, periods: [Period]) -> Proposal {
     found = better_of(without_margin, found, machine, periods, extras)
   }
 
+  // So only the current mix can fall short.
+  prove machine.meets_minimums(found)
   Proposal {
     mix: better_of_current_and(found, machine, periods, extras),
     without_margin,
@@ -93,6 +98,8 @@ pub proof fn mix_without_margin_is_the_plain_one(machine: Machine, periods: [Per
 }
 
 fn packed(machine: Machine, outcome: search.Outcome) -> Mix {
+  claim machine.meets_minimums(result)
+
   packing.pack(machine, outcome.order) else panic("the search only tries orders that fit")
 }
 
