@@ -161,52 +161,57 @@ Proved for every input, in any run that finishes without a panic:
 - **Periods.** Splitting a machine's withdrawals at its refills keeps each one once, with its
   amount, on the right day of the right period. They're in order of time, and a tie keeps the order
   in which they were read.
-- **Scores.** A mix's refusals and idle money are those of serving every customer in turn, from a
-  fresh load in each period. The cash falls by what was asked for, less what was refused. Refusals
-  count in every period. Idle money counts in just those that were found to be whole, or in all if
-  none was. Finding them is only tested. Extra customers are served from what the past ones leave,
-  and change neither figure.
-- **The current mix.** The proposed mix never refuses more withdrawals than a valid current mix
-  does. It only differs from one that meets the minimums if it refuses fewer, or as many and fewer
-  extra customers, or as many of both with less idle money.
-- **Minimums.** A proposed mix meets every minimum unless it's the current mix, whether or not every
-  mix is tried. So does the mix that it would load with no margin. The check for impossible minimums
-  fails just when no valid mix meets them. That the command then exits with 2, and that a current mix
-  that falls short is replaced when it should be, are only tested.
+- **Refusals and idle money.** A mix's figures come from serving every customer in turn, from a fresh
+  load in each period. The cash falls by what was asked for, less what was refused. Refusals count in
+  every period. Idle money counts only in the periods that were found to be whole, or in all if none
+  was. Finding them is only tested. Extra customers are served from what the past ones leave, and
+  change neither figure.
+- **The current mix.** The proposed mix never refuses more past withdrawals than a valid current mix
+  does. A valid current mix that meets the minimums is only replaced by a better one: it refuses fewer
+  past withdrawals, or as many and fewer extra customers, or as many of both with less idle money.
+- **Minimums.** Any new mix meets every minimum, whether or not every mix is tried. That includes the
+  mix behind "With no margin it would load". A current mix that's kept may fall short. Minimums are
+  found to be impossible just when no valid mix meets them.
 - **A margin.** With one, the proposed mix never refuses more past withdrawals than the mix that's
   proposed without one, whether or not every mix is tried.
 - **Room.** A mix's room is at least a margin just when it refuses no extra customer at that margin.
   Who the extra customers are is only tested.
 - **Packing.** A proposed mix is whole bundles of the listed notes, within each cassette's capacity
-  and the insured limit. Packing gives just the bundles that the minimums take and the search adds,
-  and turns them down only if no valid mix holds them.
+  and the insured limit. The bundles that the search chooses are packed exactly, and are only turned
+  down if no valid mix could hold them.
 - **Slips.** A slip is only made from a valid mix, and from the same machine and mix as its report.
-  The proof stops at what the two are given, and doesn't cover their text.
-- **Output.** A file is only saved after the system has said that it isn't the one that the output
-  is going to. Planning only succeeds if no printing failed and the slips were written.
+- **Output.** Slips are only saved to a file once the system has said that the output isn't going to
+  it. That can't see past a pipe, as with `| tee`. A run only succeeds if no printing or saving failed.
+
+The proofs don't cover reading the two files, the text of the reports and slips, or the exit codes.
+Nor do they say that the best mix is found, or that a current mix that falls short is replaced. Where
+not every mix is tried, a short mix can be kept although another would meet the minimums and refuse no
+more. [REVIEWS.md](REVIEWS.md) has a case.
 
 Only tested, against a [slow model](src/model.tests) on small generated inputs:
 - That each row of the withdrawals file reaches its own machine, with its date, time and amount, and
   is split by that machine's refills.
 - Which periods are whole, what the report says about that, and the average over them.
 - Which margin a machine gets, and who its extra customers are.
-- That the search finds the best mix when it tries every possibility, with a margin or without. The
-  proofs would allow any valid mix that's no worse than the current one, a machine with just its
-  minimums if there's no current mix, and a margin that changes nothing.
-- That just the mixes that meet the minimums are counted when it tries every possibility, when a
-  current mix that falls short is kept, and which notes the report says that it's short of.
+- That the search finds the best mix when it tries every possibility, with a margin or without, and
+  counts just the mixes that meet the minimums.
+- That when every mix is tried, a valid current mix that falls short is replaced, unless that would
+  refuse more past withdrawals.
+- Which notes the report says that the current mix is short of.
 - The tables of failing amounts: on schedule, among the extra customers and after a missed refill.
 - That every machine gets a report and a slip, with the right rows, totals and figures.
 
 Only tested, on generated inputs with no model:
 - That an amount is never misread, whatever marks its thousands and cents.
-- That one bundle more or fewer doesn't improve on the local search, or on a current mix it keeps.
+- That one bundle more or fewer doesn't improve on the search's mix, or on a current mix it keeps.
 - That a margin of 0 doesn't change the plan.
 - That wherever a steady machine's records begin and end, it shows the same idle money, and runs dry
   on the same day if it misses a refill.
 
 Only tested, on fixed cases:
-- That the local search refuses as few as trying every mix does.
+- That the local search, which is used when there are too many mixes to try, refuses as few as trying
+  them all. On other machines it sometimes refuses more.
+- Reading the machines file.
 - The layout of reports and slips, the count of mixes tried, the error messages and the exit codes.
 - That the output's file is recognized by its other names, and gets the reports and then the slips.
 - That saved slips are never half written, and never replace an input.
