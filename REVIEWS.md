@@ -68,3 +68,69 @@ README.md or NOTES.md names each of these, so they aren't counted as bugs.
 4. **Do small bundles matter?** README.md gives about ten seconds for 100,000 withdrawals at four
    cassettes. With cassettes of 2,500, four notes and `fewest_notes`, that took 14 s in bundles of
    100, 52 s in bundles of 10, and 4 minutes in bundles of 1.
+
+## 2027-01-08, a second look
+The program hadn't changed, so the bug and the questions above still stand. Tried, on the built
+program:
+- 700 fleets of up to five machines (2,069 in all) against a separate model, for the missed-refill
+  table, the current and proposed mixes' tables on schedule, each machine's margin, and each slip
+  against its report. They had shuffled rows, tied times, gaps, dates before 1970 and across leap
+  days, odd names, and quoted memos that look like rows. All agreed.
+- 661 full-size machines in seven currencies, whose periods all differ, against a separate search of
+  every mix. 265 needed the local search, and 180 of those had five to seven notes and a `margin`.
+  None refused more past or extra customers than the best mix, and one left 300 more idle. Another
+  27 were too large for my search.
+- About 50 odd exports and machines files, `--slips` onto a named pipe, a hard link, standard error
+  and an appended log, and a fleet of 10,000 with three million rows (9 s). These showed no bug.
+- Speed, with up to 13 notes, up to 12 cassettes, daily refills and high limits on notes. See the bug.
+
+### Bug: a high `max_notes` makes four weeks of withdrawals take minutes
+`max_notes` can't be left out, so a machine with no real limit, such as a teller's, gets a high one:
+
+    [{"name": "A", "capacities": [2500, 2500, 2500, 2500, 2500],
+      "denominations": [{"note": 1, "bundle": 100}, {"note": 5, "bundle": 100},
+                        {"note": 10, "bundle": 100}, {"note": 20, "bundle": 100},
+                        {"note": 50, "bundle": 100}, {"note": 100, "bundle": 100}],
+      "payout": {"method": "fewest_notes", "max_notes": 9999},
+      "refill_days": 7, "insured_limit": 250000}]
+
+It has 1,960 withdrawals, with a median of 249 and a largest of 9,529, as this Python prints them:
+
+    import datetime, random
+    r = random.Random(1)
+    print("machine,date,amount")
+    for day in range(28):
+        for _ in range(70):
+            amount = min(10000, 1 + int(r.lognormvariate(5.5, 1)))
+            print(f"A,{datetime.date(2026, 1, 5) + datetime.timedelta(day)},{amount}")
+
+**The right answer** is a plan in seconds. With `max_notes` at 300, the program takes 4 s to find a
+mix that's just as good: 204,600 loaded, 11,281 idle and nobody refused. README.md gives about ten
+seconds for fifty times as many withdrawals at four cassettes, and warns only of twelve cassettes or
+a million withdrawals. NOTES.md says that the bank's machines have four or five.
+
+**The program** takes 273 s on four cores, and prints nothing until then. At a limit of 1,000 it
+takes 43 s. The plan itself is sound.
+
+It's narrow. The same run takes 3 s or less with four cassettes, with `largest_first`, or without
+the withdrawals over 3,000. No limit of 100 or less showed it.
+
+### For the owner to decide
+These follow rules in README.md or NOTES.md, so they aren't counted as bugs. The numbers go on from
+those above. Each has one cassette of 2,000, hundreds in bundles of 10, and a refill every 7 days.
+The records begin on 2026-01-05 and run for 28 days, and every withdrawal is 100.
+
+5. **Should "If it misses a refill, no further amount fails." be said of a machine that would be
+   empty all week?** Take ten customers a day, eleven on the last, and an insured limit of 7,000. One
+   is refused on schedule, so 100 is left out of the missed-refill table, and the report gives that
+   sentence. Yet a missed refill would turn away all 70 of the next week's customers. Without the
+   eleventh customer, the table shows 280 refusals. So the tighter machine reads as the safer one.
+6. **Should a hole in the records count as whole periods?** Take ten customers a day, and drop the
+   rows from 01-13 to 01-24. No period is left empty, so all four are whole. Idle money goes from 0 to
+   3,000, with no line about it, though rule 9 says that a partly covered period never counts. With
+   rows for only 01-05 and 01-18, it loads 1,000 where a week needs 7,000, and gives no warning that
+   the mix may be too small.
+7. **Should the report say which refill day it assumed?** Without `refilled_on`, one stray old row
+   moves every refill. Take five customers a day, but 30 on each day from 01-10 to 01-13. The plan
+   loads 14,000 with one more row dated 2025-01-09, and 9,000 without it. The only signs are the first
+   date in the heading and the count of whole periods.
