@@ -192,7 +192,9 @@ test "a minimum may cost a customer" with scenarios {
       Amount  From day  Cash still inside  Times refused
          100         2                  0              1
 
-      If it misses a refill, no further amount fails.
+      Next to fail if it misses a refill:
+      Amount  From day  Cash still inside  Times refused
+         100         3                  0              4
 
       PACKING SLIP: College
       Cassette  Note  Bundles  Notes  Value
