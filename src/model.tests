@@ -53,6 +53,11 @@ fn pay(edit cassettes: [Fill], rule: Rule, amount: Int) -> Bool {
   true
 }
 
+pub fn model_pays_when_fresh(machine: Machine, mix: [Fill], amount: Int) -> Bool {
+  var cassettes = copy mix
+  pay(edit cassettes, machine.payout, amount)
+}
+
 // Goes through every note in the machine, from the largest, and takes each one that still fits.
 fn one_by_one(cassettes: [Fill], amount: Int) -> List<Int> {
   all_notes = cassettes.flat_map(fill => List.filled(fill.count, Int(fill.note))).sorted()
