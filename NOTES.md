@@ -30,6 +30,8 @@ that meets the minimums anyway, leave out the machine's `current`.
 14. Any new mix that's proposed meets every minimum, even where not every mix is tried.
 15. Minimums are only called impossible when no valid mix meets them.
 16. A machine with no minimum is planned and reported as if `at_least` didn't exist, and as fast.
+17. The report never says that no further amount fails when a missed refill would refuse an amount
+    that the freshly loaded machine pays.
 
 ## Other rules
 - The bank's machines pay by one of two rules, each with a limit on the notes in one payout: largest
@@ -79,8 +81,9 @@ that meets the minimums anyway, leave out the machine's `current`.
 - Failing amounts are listed by the day of their first refusal, then by how many customers came
   before it in its period, and then smallest first. If two periods tie, the earlier gives the cash.
 - For a missed refill, each load also serves the next period's customers. On any of those days after
-  the records end or break off, its own customers come again. That table leaves out the amounts that
-  already fail on schedule.
+  the records end or break off, its own customers come again. That table counts only the refusals
+  after the missed refill. It leaves out an amount only if that fails on schedule and the freshly
+  loaded machine couldn't pay it either.
 - Withdrawals at a machine that isn't listed are skipped, with a message. A listed machine with no
   withdrawals is an error, and so is an amount that's zero, negative or not whole (60.00 is whole).
 - An amount with just three digits after a dot, like 1.000, is an error, since it may be a thousand.

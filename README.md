@@ -199,6 +199,7 @@ Only tested, against a [slow model](src/model.tests) on small generated inputs:
   refuse more past withdrawals.
 - Which notes the report says that the current mix is short of.
 - The tables of failing amounts: on schedule, among the extra customers and after a missed refill.
+  The last has every amount that a fresh load pays and a missed refill would refuse.
 - That every machine gets a report and a slip, with the right rows, totals and figures.
 
 Only tested, on generated inputs with no model:

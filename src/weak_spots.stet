@@ -60,6 +60,12 @@ pub fn after_missed_refill(machine: Machine, mix: [Fill], periods: [Period]) -> 
   tally.soonest_first()
 }
 
+// Whether the first customer after a refill would be paid.
+pub fn pays_when_fresh(machine: Machine, mix: [Fill], amount: Amount) -> Bool {
+  var stock = Stock(mix)
+  stock.pay(machine.payout, amount)
+}
+
 // Who comes in the period after the one at `i`. From where the records stop, its own customers come
 // again on the same days.
 fn customers_after(periods: [Period], i: Size) -> List<Withdrawal> {
