@@ -1,4 +1,5 @@
-// The owner's worked examples of idle money, in records that begin or end between refills.
+// The owner's worked examples of idle money, in records that begin, end or break off between
+// refills.
 import server/scenarios { CommandResult, run_command }
 import ./main
 
@@ -383,6 +384,210 @@ test "each machine has its own whole periods, and no line about them if all are"
       Cassette  Note  Bundles  Notes  Value
       1           50    2 x 2      4    200
       Total                        4    200
+
+      Insured limit: 5,000
+      Packed by: ______________  Checked by: ______________  Date: __________
+
+      """,
+  )
+}
+
+test "a hole of twelve days adds no idle money, though no period is empty" with scenarios {
+  expect_output(
+    fleet: `
+      [{"name": "Station", "capacities": [20], "refill_days": 7, "insured_limit": 5000,
+        "denominations": [{"note": 100, "bundle": 1}],
+        "payout": {"method": "fewest_notes", "max_notes": 20}}]
+      `,
+    rows: """
+      machine,date,amount
+      Station,2027-01-04,100
+      Station,2027-01-05,100
+      Station,2027-01-06,100
+      Station,2027-01-07,100
+      Station,2027-01-08,100
+      Station,2027-01-09,100
+      Station,2027-01-10,100
+      Station,2027-01-11,100
+      Station,2027-01-24,100
+      Station,2027-01-25,100
+      Station,2027-01-26,100
+      Station,2027-01-27,100
+      Station,2027-01-28,100
+      Station,2027-01-29,100
+      Station,2027-01-30,100
+      Station,2027-01-31,100
+
+      """,
+    output: """
+      == Station ==
+      16 withdrawals from 2027-01-04 to 2027-01-31, 7 days between refills
+      Idle money counts only the whole refill periods: 2 of 4.
+
+                                  Proposed
+      Cassette 1                  7 x 100s
+      Cash loaded                      700
+      Idle at refill, on average         0
+      Withdrawals refused                0
+
+      Tried 21 mixes, which is every possibility.
+
+      The proposed mix pays every withdrawal.
+
+      Next to fail if it misses a refill:
+      Amount  From day  Cash still inside  Times refused
+         100         8                  0             15
+
+      PACKING SLIP: Station
+      Cassette  Note  Bundles  Notes  Value
+      1          100    7 x 1      7    700
+      Total                        7    700
+
+      Insured limit: 5,000
+      Packed by: ______________  Checked by: ______________  Date: __________
+
+      """,
+  )
+}
+
+test "two days of records don't pass for two whole weeks" with scenarios {
+  expect_output(
+    fleet: `
+      [{"name": "Airport", "capacities": [20], "refill_days": 7, "insured_limit": 5000,
+        "denominations": [{"note": 100, "bundle": 1}],
+        "payout": {"method": "fewest_notes", "max_notes": 20}}]
+      `,
+    rows: """
+      machine,date,amount
+      Airport,2027-01-04,100
+      Airport,2027-01-04,100
+      Airport,2027-01-17,100
+      Airport,2027-01-17,100
+
+      """,
+    output: """
+      == Airport ==
+      4 withdrawals from 2027-01-04 to 2027-01-17, 7 days between refills
+      Warning: the records cover no whole refill period, so the mix may be too small.
+
+                                  Proposed
+      Cassette 1                  2 x 100s
+      Cash loaded                      200
+      Idle at refill, on average         0
+      Withdrawals refused                0
+
+      Tried 21 mixes, which is every possibility.
+
+      The proposed mix pays every withdrawal.
+
+      Next to fail if it misses a refill:
+      Amount  From day  Cash still inside  Times refused
+         100         8                  0              4
+
+      PACKING SLIP: Airport
+      Cassette  Note  Bundles  Notes  Value
+      1          100    2 x 1      2    200
+      Total                        2    200
+
+      Insured limit: 5,000
+      Packed by: ______________  Checked by: ______________  Date: __________
+
+      """,
+  )
+}
+
+test "with weekly refills, seven missing days are a break and six aren't" with scenarios {
+  expect_output(
+    fleet: `
+      [{"name": "Six", "capacities": [20], "refill_days": 7, "insured_limit": 5000,
+        "denominations": [{"note": 100, "bundle": 1}],
+        "payout": {"method": "fewest_notes", "max_notes": 20}},
+       {"name": "Seven", "capacities": [20], "refill_days": 7, "insured_limit": 5000,
+        "denominations": [{"note": 100, "bundle": 1}],
+        "payout": {"method": "fewest_notes", "max_notes": 20}}]
+      `,
+    rows: """
+      machine,date,amount
+      Six,2027-01-04,100
+      Six,2027-01-05,100
+      Six,2027-01-06,100
+      Six,2027-01-07,100
+      Six,2027-01-08,100
+      Six,2027-01-09,100
+      Six,2027-01-10,100
+      Six,2027-01-11,100
+      Six,2027-01-12,100
+      Six,2027-01-13,100
+      Six,2027-01-14,100
+      Six,2027-01-21,100
+      Six,2027-01-22,100
+      Six,2027-01-23,100
+      Six,2027-01-24,100
+      Seven,2027-01-04,100
+      Seven,2027-01-05,100
+      Seven,2027-01-06,100
+      Seven,2027-01-07,100
+      Seven,2027-01-08,100
+      Seven,2027-01-09,100
+      Seven,2027-01-10,100
+      Seven,2027-01-11,100
+      Seven,2027-01-12,100
+      Seven,2027-01-13,100
+      Seven,2027-01-14,100
+      Seven,2027-01-22,100
+      Seven,2027-01-23,100
+      Seven,2027-01-24,100
+
+      """,
+    output: """
+      == Six ==
+      15 withdrawals from 2027-01-04 to 2027-01-24, 7 days between refills
+
+                                  Proposed
+      Cassette 1                  7 x 100s
+      Cash loaded                      700
+      Idle at refill, on average       200
+      Withdrawals refused                0
+
+      Tried 21 mixes, which is every possibility.
+
+      The proposed mix pays every withdrawal.
+
+      Next to fail if it misses a refill:
+      Amount  From day  Cash still inside  Times refused
+         100         8                  0              6
+
+      == Seven ==
+      14 withdrawals from 2027-01-04 to 2027-01-24, 7 days between refills
+      Idle money counts only the whole refill periods: 1 of 3.
+
+                                  Proposed
+      Cassette 1                  7 x 100s
+      Cash loaded                      700
+      Idle at refill, on average         0
+      Withdrawals refused                0
+
+      Tried 21 mixes, which is every possibility.
+
+      The proposed mix pays every withdrawal.
+
+      Next to fail if it misses a refill:
+      Amount  From day  Cash still inside  Times refused
+         100         8                  0              8
+
+      PACKING SLIP: Six
+      Cassette  Note  Bundles  Notes  Value
+      1          100    7 x 1      7    700
+      Total                        7    700
+
+      Insured limit: 5,000
+      Packed by: ______________  Checked by: ______________  Date: __________
+
+
+      PACKING SLIP: Seven
+      Cassette  Note  Bundles  Notes  Value
+      1          100    7 x 1      7    700
+      Total                        7    700
 
       Insured limit: 5,000
       Packed by: ______________  Checked by: ______________  Date: __________
