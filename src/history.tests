@@ -86,14 +86,14 @@ test "a file's rows end up in the periods that the calendar puts them in" (
 
   expect past.withdrawal_count() == visits.size
 
-  // A period is whole if it has withdrawals, and the records reach both of its ends with no empty
-  // period on the way.
+  // A period is whole if the records reach both of its ends, and none of its days is in a break.
   refills = List.filled_by(24, i => (refill_day else days[0]) + (i - 12) * refill_days)
   expect whole_count(past.periods, refill_days) == refills.count(opening => {
-    closing = opening + refill_days - 1
-    days.any(day => opening <= day <= closing)
-      and days.any(day => opening - refill_days <= day <= opening)
-      and days.any(day => closing <= day <= closing + refill_days)
+    List.filled_by(refill_days, i => opening + i).all(today => {
+      earlier = days.last_where(day => day <= today) else return false
+      later = days.first_where(day => day >= today) else return false
+      later - earlier - 1 < refill_days
+    })
   })
 }
 

@@ -5,13 +5,26 @@ import ./machine { Fill, Machine, Mix }
 import ./payout { Rule }
 import ./samples { Visit }
 
-// The periods that, at each end, have a withdrawal on that day or adjoin a period that has some.
+// Whether the periods with this number and the next both have withdrawals, with no run of
+// `refill_days` empty days between them.
+fn adjoins_next(periods: [Period], number: Int, refill_days: Int) -> Bool {
+  var calendar = ""
+  for wanted in number..=number + 1 {
+    own = periods.first_where(period => period.number == wanted) else return false
+    for day in 1..=refill_days {
+      calendar.add(if own.withdrawals.any(withdrawal => withdrawal.day == day) { "x" } else { " " })
+    }
+  }
+
+  not calendar.trim().contains(" ".repeat(refill_days))
+}
+
+// The periods that, at each end, have a withdrawal on that day or adjoin another period.
 pub fn model_whole_periods(periods: [Period], refill_days: Int) -> List<Period> {
   periods.filter(period => {
     days = period.withdrawals.map(withdrawal => withdrawal.day)
-    numbers = periods.map(other => other.number)
-    (days.has(1) or numbers.has(period.number - 1))
-      and (days.has(refill_days) or numbers.has(period.number + 1))
+    (days.has(1) or adjoins_next(periods, period.number - 1, refill_days))
+      and (days.has(refill_days) or adjoins_next(periods, period.number, refill_days))
   })
 }
 
@@ -213,9 +226,10 @@ pub fn model_periods(visits: [Visit], refill_days: Int, refill_day: Int) -> List
 // Each day of the next period has its own customers if the records reach it, and otherwise those
 // who came one period earlier.
 fn day_by_day_after(period: Period, periods: [Period], refill_days: Int) -> List<Withdrawal> {
+  if not adjoins_next(periods, period.number, refill_days) { return period.withdrawals }
   next =
     periods.filter(other => other.number == period.number + 1).flat_map(other => other.withdrawals)
-  records_go_on = not next.is_empty() and periods.any(other => other.number == period.number + 2)
+  records_go_on = adjoins_next(periods, period.number + 1, refill_days)
   var queue = List<Withdrawal>()
   for day in 1..=refill_days {
     is_recorded = records_go_on or next.any(withdrawal => withdrawal.day >= day)

@@ -18,6 +18,15 @@ type Interval = Int where 1 <= it <= 5
 type Count = Int where 1 <= it <= 3
 type Spare = Int where 0 <= it <= 9
 
+fn steady_machine(refill_days: Interval) -> Machine {
+  Machine {
+    ..small_machine([60]),
+    denominations: [Denomination { note: 10, bundle: 10 }],
+    refill_days,
+    current: mix_of([(10, 60)]),
+  }
+}
+
 // This uses no model. Customers take a bundle of tens a day, so each refill finds the same cash.
 test "a steady machine has the same idle money, wherever its records begin and end" (
   refill_days: Interval,
@@ -30,14 +39,25 @@ test "a steady machine has the same idle money, wherever its records begin and e
   var visits = List.filled_by(days, i => (i - before, 100))
   if has_stray_date { visits.push((-365, 100)) }
 
-  machine = Machine {
-    ..small_machine([60]),
-    denominations: [Denomination { note: 10, bundle: 10 }],
-    refill_days,
-    current: mix_of([(10, 60)]),
-  }
+  expect report_on(steady_machine(refill_days), visits)
+    .has("Idle at refill, on average {600 - 100 * refill_days} 0")
+}
 
-  expect report_on(machine, visits).has("Idle at refill, on average {600 - 100 * refill_days} 0")
+// Nor does this. The records have a whole period, and some days on each side of a break.
+test "a steady machine has the same idle money, wherever a break in its records falls" (
+  refill_days: Interval,
+  before: Spare,
+  longer: Spare,
+  after: Spare,
+) {
+  stops = refill_days + before
+  resumes = stops + refill_days + longer
+  visits = List
+    .filled_by(resumes + after + 1, day => (day, 100))
+    .filter(((day, _)) => day < stops or day >= resumes)
+
+  expect report_on(steady_machine(refill_days), visits)
+    .has("Idle at refill, on average {600 - 100 * refill_days} 0")
 }
 
 test "both counts of periods have commas for thousands" {
