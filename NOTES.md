@@ -20,7 +20,7 @@ that meets the minimums anyway, leave out the machine's `current`.
 7. Each past withdrawal at a listed machine is replayed once, in order, in its own refill period.
 8. A packing slip shows the same mix as the machine's report.
 9. Where the records have a whole period, a partly covered one never counts toward idle money, either
-   in the report or in choosing the mix.
+   in the report or in choosing the mix. A hole of fewer than `refill_days` days counts as quiet days.
 10. A run that exits 0 has lost neither its reports nor its slips.
 11. A margin never costs a past customer. With one, the proposed mix never refuses more past
     withdrawals than the mix proposed without one, even where not every mix is tried.
@@ -61,7 +61,8 @@ that meets the minimums anyway, leave out the machine's `current`.
 - A customer who is refused doesn't try another amount.
 - Cassettes with the same note act as one.
 - When two payouts have equally few notes, the one with more of the larger notes is used.
-- A period with no withdrawals is left out, as a gap in the records.
+- A period with no withdrawals is left out. It's a break in a machine's records, as is any run of
+  `refill_days` or more days with no withdrawal. The periods on a break's two sides don't adjoin.
 - A period is whole if, at each end, it has a withdrawal on that day or adjoins a period that has
   some. If none is whole, they all count toward idle money, and the report warns.
 - The average idle money is rounded down. Mixes are compared by the exact figure, so one may replace

@@ -54,6 +54,11 @@ that leaves some out, a line after the dates says so:
 The second number is the periods that have withdrawals. All of them are replayed, and all their
 refusals count, so a busy partial period can still set the load.
 
+A run of `refill_days` or more days with no withdrawal at a machine is a break in its records,
+wherever the refills fall, and a period with any of those days isn't whole. **Shorter holes go
+unnoticed.** They pass for days when nobody came, so they can add idle money or make the load too
+small.
+
 ## A safety margin
 Plan with a margin. Without one, a mix only just covers the busiest past period, and a busier one
 will see refusals. `--margin 20` plans for 20% more customers, which is a good place to start:
@@ -207,7 +212,7 @@ Only tested, on generated inputs with no model:
 - That one bundle more or fewer doesn't improve on the search's mix, or on a current mix it keeps.
 - That a margin of 0 doesn't change the plan.
 - That wherever a steady machine's records begin and end, it shows the same idle money, and runs dry
-  on the same day if it misses a refill.
+  on the same day if it misses a refill. A break in them doesn't change its idle money either.
 
 Only tested, on fixed cases:
 - That the local search, which is used when there are too many mixes to try, refuses as few as trying

@@ -136,17 +136,22 @@ fn in_time_order(requests: [Request]) -> List<Request> {
 
 pub fn History.withdrawal_count(self) -> Int { @periods.sum(period => period.withdrawals.size) }
 
-// Whether the records go on after the period at `i`, with no gap.
-pub fn has_next(periods: [Period], i: Size) -> Bool {
-  periods.get(i + 1)?.number == periods[i].number + 1
+// Whether the records go on after the period at `i`, with no break. A break is a run of
+// `refill_days` or more days with no withdrawal, so it always runs up to or past a refill.
+pub fn has_next(periods: [Period], i: Size, refill_days: RefillDays) -> Bool {
+  next = periods.get(i + 1) else return false
+  empty_days = (refill_days - periods[i].last_day()) + (next.first_day() - 1)
+  next.number == periods[i].number + 1 and empty_days < refill_days
 }
+
+fn Period.first_day(self) -> Int { @withdrawals[0].day }
 
 pub fn Period.last_day(self) -> Int { @withdrawals[@withdrawals.size - 1].day }
 
 // Whether the records run unbroken from the refill before the period at `i` to the one after it.
 fn is_whole(periods: [Period], i: Size, refill_days: RefillDays) -> Bool {
-  has_start = periods[i].withdrawals[0].day == 1 or (i > 0 and has_next(periods, i - 1))
-  has_end = periods[i].last_day() == refill_days or has_next(periods, i)
+  has_start = periods[i].first_day() == 1 or (i > 0 and has_next(periods, i - 1, refill_days))
+  has_end = periods[i].last_day() == refill_days or has_next(periods, i, refill_days)
   has_start and has_end
 }
 

@@ -1,7 +1,7 @@
 // Finds the amounts that a mix fails first.
 import ./cash { Amount }
 import ./history { Period, Withdrawal, has_next }
-import ./machine { Fill, Machine }
+import ./machine { Fill, Machine, RefillDays }
 import ./replay { serve }
 import ./stock { Stock }
 
@@ -54,7 +54,8 @@ pub fn after_missed_refill(machine: Machine, mix: [Fill], periods: [Period]) -> 
   for i, period in periods {
     var stock = Stock(mix)
     _ = serve(edit stock, machine.payout, period.withdrawals, (_, _) => {})
-    tally.replay(edit stock, machine, customers_after(periods, i), days_before: machine.refill_days)
+    customers = customers_after(periods, i, machine.refill_days)
+    tally.replay(edit stock, machine, customers, days_before: machine.refill_days)
   }
 
   tally.soonest_first()
@@ -68,11 +69,11 @@ pub fn pays_when_fresh(machine: Machine, mix: [Fill], amount: Amount) -> Bool {
 
 // Who comes in the period after the one at `i`. From where the records stop, its own customers come
 // again on the same days.
-fn customers_after(periods: [Period], i: Size) -> List<Withdrawal> {
+fn customers_after(periods: [Period], i: Size, refill_days: RefillDays) -> List<Withdrawal> {
   own = periods[i].withdrawals
-  if not has_next(periods, i) { return own }
+  if not has_next(periods, i, refill_days) { return own }
   next = periods[i + 1]
-  if has_next(periods, i + 1) { return next.withdrawals }
+  if has_next(periods, i + 1, refill_days) { return next.withdrawals }
   next.withdrawals + own.filter(withdrawal => withdrawal.day > next.last_day())
 }
 
