@@ -33,6 +33,10 @@ pub fn model_slip(machine: Machine, mix: [Fill]) -> List<Text> {
   }
 
   lines.push("Total {numbers([notes, value])}")
+  for (fewest, note) in model_shortfalls(machine, mix) {
+    lines.push("Short of a minimum: fewer than {numbers([fewest])} x {numbers([note])}s.")
+  }
+
   lines.push("Insured limit: {numbers([machine.insured_limit])}")
   lines.push("Packed by: ______________ Checked by: ______________ Date: __________")
   lines

@@ -1,6 +1,6 @@
 import ./machine { Denomination }
 import ./model_output { model_slip, plain_lines }
-import ./samples { mix_of, small_machine }
+import ./samples { mix_of, small_machine, with_minimums }
 
 test "a slip lists every cassette, including an empty one" {
   machine = small_machine([2000, 2000, 2000])
@@ -32,4 +32,27 @@ test "a slip's rows and totals are those of its mix, whatever each note's bundle
   machine.denominations = List.filled_by(3, i => Denomination { note: notes[i], bundle: sizes[i] })
   mix = mix_of(cassettes.map(((kind, bundles)) => (notes[kind], bundles * sizes[kind])))
   expect plain_lines(write(machine, mix)) == model_slip(machine, mix)
+}
+
+type Offset = Int where -1 <= it <= 1
+type FewBundles = Int where 0 <= it <= 150
+
+// Each minimum is none, or within one note of what the mix has in all of its cassettes.
+test "a slip says that it's short of a minimum just when it is" (
+  cassettes: [(Kind, FewBundles); 4],
+  offsets: [Offset?; 3],
+) {
+  notes = [50, 2000, 5]
+  var machine = small_machine([1500; 4], 1_000_000_000_000)
+  machine.denominations = notes.map(note => Denomination { note, bundle: 10 })
+  mix = mix_of(cassettes.map(((kind, bundles)) => (notes[kind], bundles * 10)))
+  minimums = List.filled_by(3, kind => {
+    offset = offsets[kind] else return 0
+    max(mix.filter(fill => fill.note == notes[kind]).sum(fill => fill.count) + offset, 0)
+  })
+
+  machine = with_minimums(machine, minimums)
+  lines = plain_lines(write(machine, mix))
+  expect lines.count(line => line.starts_with("Short")) == offsets.count(offset => offset == 1)
+  expect lines == model_slip(machine, mix)
 }
