@@ -32,6 +32,7 @@ that meets the minimums anyway, leave out the machine's `current`.
 16. A machine with no minimum is planned and reported as if `at_least` didn't exist, and as fast.
 17. The report never says that no further amount fails when a missed refill would refuse an amount
     that the freshly loaded machine pays.
+18. A slip says that it's short of a minimum just when it is.
 
 ## Other rules
 - The bank's machines pay by one of two rules, each with a limit on the notes in one payout: largest

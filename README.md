@@ -119,6 +119,9 @@ Such a mix is replaced, even by one with more idle money. There's one exception,
 never refuses more past withdrawals than a valid current mix does. If the best mix that was found to
 meet the minimums would, the report says "Keep the current mix." above those lines, and **the slip is
 for the current mix, which falls short**. To meet the minimums at that cost, leave out `current`.
+The exit code is still 0, and the slip has a line for each note that it's short of:
+
+    Short of a minimum: fewer than 250 x 50s.
 
 ## Input
 Money is in whole units of one currency. The first file is a JSON list of machines, like
@@ -202,7 +205,7 @@ Only tested, against a [slow model](src/model.tests) on small generated inputs:
   counts just the mixes that meet the minimums.
 - That when every mix is tried, a valid current mix that falls short is replaced, unless that would
   refuse more past withdrawals.
-- Which notes the report says that the current mix is short of.
+- Which notes the report says that the current mix is short of, and that a slip is short of.
 - The tables of failing amounts: on schedule, among the extra customers and after a missed refill.
   The last has every amount that a fresh load pays and a missed refill would refuse.
 - That every machine gets a report and a slip, with the right rows, totals and figures.

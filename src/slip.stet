@@ -1,6 +1,6 @@
 // The packing slip, from which the cash center fills one machine's cassettes.
 import unicode
-import ./machine { Fill, Machine, total_value }
+import ./machine { Denomination, Fill, Machine, total_value }
 
 pub fn write(machine: Machine, mix: [Fill]) -> Text {
   // No slip is ever written for a mix that isn't valid.
@@ -11,10 +11,13 @@ pub fn write(machine: Machine, mix: [Fill]) -> Text {
   notes = mix.sum(fill => fill.count)
   rows.push(["Total", "", "", notes.with_commas(), total_value(mix).with_commas()])
 
+  // The packers don't see the report, so the slip has to say this too.
+  shortfalls = machine.shortfalls(mix).map(shortfall_line).join("")
+
   """
     PACKING SLIP: {machine.name}
     {unicode.format_table(rows, [:left, :right, :right, :right, :right])}
-    Insured limit: {machine.insured_limit.with_commas()}
+    {shortfalls}Insured limit: {machine.insured_limit.with_commas()}
     Packed by: ______________  Checked by: ______________  Date: __________
 
     """
@@ -30,4 +33,9 @@ fn cassette_row(machine: Machine, number: Int, fill: Fill) -> List<Text> {
     fill.count.with_commas(),
     fill.value().with_commas(),
   ]
+}
+
+fn shortfall_line(supplied: Denomination) -> Text {
+  minimum = "{supplied.minimum().with_commas()} x {supplied.note.with_commas()}s"
+  "Short of a minimum: fewer than {minimum}.\n"
 }
