@@ -58,3 +58,29 @@ test "fewest notes agrees with trying every combination" (
   expect picked(:fewest_notes, stock, amount, max_notes)
     == ways.min_by(way => (way.sum(), -way[0], -way[1]))
 }
+
+type Banknote = Int where 0 <= it <= 9
+type Supply = few(Few) | plenty
+type Large = Int where 100_000 <= it <= 1_000_000
+
+// A test only gets so many steps, and going through every count of each note would take far more.
+test "with no real limit on notes, a large amount is settled quickly whichever notes run low" (
+  cassettes: [(Banknote, Supply); 6],
+  amount: Large,
+) {
+  var stock = List<(Int, Int)>()
+  for banknote, note in [500, 200, 100, 50, 25, 20, 10, 5, 2, 1] {
+    if cassettes.first_where(cassette => cassette.0 == banknote) is some((_, supply)) {
+      stock.push((note, if supply is :few(count) { Int(count) } else { 1_000_000 }))
+    }
+  }
+
+  for asked in amount..amount + 10 {
+    picks = picked(:fewest_notes, stock, asked, max_notes: 1_000_000)
+    if picks is some(counts) {
+      expect List.filled_by(stock.size, i => counts[i] * stock[i].0).sum() == asked
+    } else {
+      expect not stock.any(((note, count)) => asked % note == 0 and asked / note <= count)
+    }
+  }
+}
