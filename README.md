@@ -213,6 +213,7 @@ Only tested, against a [slow model](src/model.tests) on small generated inputs:
 Only tested, on generated inputs with no model:
 - That an amount is never misread, whatever marks its thousands and cents.
 - That one bundle more or fewer doesn't improve on the search's mix, or on a current mix it keeps.
+- That a large payout in common banknotes is settled quickly, whichever notes run low.
 - That a margin of 0 doesn't change the plan.
 - That wherever a steady machine's records begin and end, it shows the same idle money, and runs dry
   on the same day if it misses a refill. A break in them doesn't change its idle money either.
@@ -221,6 +222,7 @@ Only tested, on fixed cases:
 - That the local search, which is used when there are too many mixes to try, refuses as few as trying
   them all. On other machines it sometimes refuses more.
 - Reading the machines file.
+- That a high `max_notes` doesn't make a plan slow.
 - The layout of reports and slips, the count of mixes tried, the error messages and the exit codes.
 - That the output's file is recognized by its other names, and gets the reports and then the slips.
 - That saved slips are never half written, and never replace an input.

@@ -1,6 +1,7 @@
 // The payout rules: which notes a machine picks to pay an amount.
 part payout_spec, payout_lemmas
 
+import hint
 import ./cash { Amount, Note, NoteCount, PositiveCount }
 
 // All of a machine's notes of one value, whichever cassettes they're in.
@@ -8,6 +9,9 @@ pub data Pile { note: Note, count: Size }
 
 pub type Method = largest_first | fewest_notes
 pub data Rule { method: Method, max_notes: PositiveCount }
+
+// If a payout may have no more notes than this, looking for trades takes longer than it saves.
+const short_payout = 40
 
 pub spec fn is_descending(piles: [Pile]) -> Bool {
   every i in 0..piles.size {
@@ -128,6 +132,20 @@ fn fewest_notes(
       break
     }
 
+    // A trade leads to a payout that has been tried. So only a few counts of each note are tried,
+    // however large the amount is.
+    if allowed > short_payout and can_always_trade_up(piles, count, rest) {
+      prove every other: List<Int> {
+        not (pays(other, piles, amount) and other.sum() <= allowed)
+      } by {
+        if pays(other, piles, amount) and other.sum() <= allowed {
+          trades_pass_count(other, piles, amount, count)
+        }
+      }
+
+      break
+    }
+
     if fewest_notes(piles[1..], rest, allowed - count, edit picks[1..]) is some(others) {
       picks[0] = count
       proof beats_more_top_notes(picks, piles, amount)
@@ -143,6 +161,28 @@ fn fewest_notes(
   }
 
   fewest
+}
+
+// Whether any way to pay `rest` in smaller notes has some that could be traded for the top notes
+// that are left after `count`, as five twenties can for two fifties.
+fn can_always_trade_up(piles: [Pile], count: Size, rest: Int) -> Bool {
+  top = piles[0]
+  rest >= top.note
+    and count < top.count
+    and rest > untradable_worth(piles[1..], top.note, spare: top.count - count)
+}
+
+fn untradable_worth(piles: [Pile], larger: Note, spare: Size) -> Int {
+  claim result == worth_with_no_trade(piles, larger, spare)
+
+  hint.no_inline()  // Inlining this slows the payouts that never need it.
+  piles.sum(pile => pile.note * pile.untradable(larger, spare))
+}
+
+// The most notes that can be taken from this pile with no trade for up to `spare` larger ones.
+fn Pile.untradable(self, larger: Note, spare: Size) -> Size {
+  unit = larger.gcd(@note)
+  if @note / unit <= spare { min(@count, larger / unit - 1) } else { @count }
 }
 
 // Spots most of the amounts that no combination pays, which saves trying every combination.

@@ -64,3 +64,61 @@ proof fn survives_fewer_top_notes(picks: [Int], piles: [Pile], amount: Int, coun
 
   if count < picks[0] { survives_fewer_top_notes(picks, piles, amount, count + 1) }
 }
+
+// This is `untradable_worth` as a sum that can't overflow.
+spec fn worth_with_no_trade(piles: [Pile], larger: Note, spare: Size) -> Int {
+  piles.sum(pile => pile.note * pile.untradable(larger, spare))
+}
+
+// The larger notes that a trade gains, and the picks that it leaves of the smaller ones.
+spec data Trade { gained: Int, kept: [Int] }
+
+// A payout that's worth more than the untradable notes has a trade, which makes it no longer.
+spec fn first_trade(picks: [Int], piles: [Pile], amount: Int, larger: Note, spare: Size) -> Trade {
+  require pays(picks, piles, amount), every pile in piles { pile.note <= larger }
+  require amount > worth_with_no_trade(piles, larger, spare)
+  claim 1 <= result.gained <= spare and pays(result.kept, piles, amount - result.gained * larger)
+  claim result.gained + result.kept.sum() <= picks.sum()
+
+  note = piles[0].note
+  if picks[0] > piles[0].untradable(larger, spare) {
+    unit = larger.gcd(note)
+    return Trade { gained: note / unit, kept: [picks[0] - larger / unit] + picks[1..] }
+  }
+
+  later = first_trade(picks[1..], piles[1..], amount - picks[0] * note, larger, spare)
+  Trade { gained: later.gained, kept: [picks[0]] + later.kept }
+}
+
+// Trading again and again ends in a payout that has more than `count` top notes, and is no longer.
+proof fn trades_pass_count(picks: [Int], piles: [Pile], amount: Int, count: Size) {
+  require piles.size > 0, is_descending(piles), pays(picks, piles, amount)
+  require picks[0] <= count <= piles[0].count
+  require amount - count * piles[0].note
+    > worth_with_no_trade(piles[1..], piles[0].note, piles[0].count - count)
+  claim shortest_picks(piles, amount, count + 1) is some(best) and best.sum() <= picks.sum()
+  decreases count - picks[0]
+
+  top = piles[0]
+  trade =
+    first_trade(picks[1..], piles[1..], amount - picks[0] * top.note, top.note, top.count - count)
+  traded = [picks[0] + trade.gained] + trade.kept
+  if traded[0] <= count {
+    trades_pass_count(traded, piles, amount, count)
+  } else {
+    none_is_shorter(traded, piles, amount, count + 1)
+  }
+}
+
+proof fn none_is_shorter(picks: [Int], piles: [Pile], amount: Int, count: Int) {
+  require pays(picks, piles, amount), count >= 0, piles.size == 0 or count <= picks[0]
+  claim shortest_picks(piles, amount, count) is some(best) and best.sum() <= picks.sum()
+  decreases (piles.size, if piles.size == 0 { 0 } else { picks[0] - count })
+
+  if piles.size == 0 { return }
+  if count < picks[0] {
+    none_is_shorter(picks, piles, amount, count + 1)
+  } else {
+    none_is_shorter(picks[1..], piles[1..], amount - count * piles[0].note, 0)
+  }
+}
