@@ -1,4 +1,4 @@
-import ./machine { Fill, Margin }
+import ./machine { Denomination, Fill, Margin }
 import ./model {
   model_best_rank, model_candidates, model_is_valid, model_rank, model_score, model_shortfalls,
 }
@@ -69,6 +69,35 @@ test "it isn't kept for the sake of extra customers" {
   machine = Machine { ..small_machine([30]), current: mix_of([(20, 30)]), margin: 100 }
   expect propose(with_minimums(machine, [1, 0, 0]), periods_of([[100, 200]])).mix
     == mix_of([(10, 30)])
+}
+
+const hundreds_week = [
+  100, 200, 100, 10, 500, 130, 60, 400, 100, 10, 200, 100, 100, 130, 500, 60, 60, 500, 130, 10, 200,
+  10, 60, 130, 500, 100, 60, 200, 400, 200, 200, 60, 100, 400, 100, 130, 130, 100, 500, 400, 10,
+  200, 10, 200, 400, 100, 100, 130, 500, 130, 500, 200, 10, 10, 200, 60, 10, 130, 500, 200, 130, 10,
+  400, 60, 10, 130, 100, 500, 130, 500, 400, 400, 500, 400, 500, 500, 200, 10, 10, 200, 500, 10,
+  100, 200, 400, 200, 60, 10, 200, 400, 400, 130, 60, 400, 200, 60, 500, 130, 500, 500, 200, 60,
+  200, 130, 200, 500, 200, 100, 130, 400, 100, 500, 130, 100, 200, 100, 130, 100, 10, 500, 10, 130,
+  100, 60, 400, 10, 130, 200, 100, 60, 10, 60, 10, 130, 130, 10, 400, 400, 500, 500,
+]
+
+test "it's replaced if fifties can be swapped for the hundreds that it lacks, in a year's records" {
+  machine = Machine {
+    ..small_machine([150, 300, 300, 200], insured_limit: 26_000),
+    denominations: [10, 20, 50, 100].map(note => Denomination { note, bundle: 20 }),
+    payout: payout.Rule { method: :largest_first, max_notes: 20 },
+    current: mix_of([(10, 60), (50, 280), (20, 220), (50, 140)]),
+    margin: each(none, 20),
+  }
+
+  year = periods_of(List.filled(52, copy hundreds_week[..]))
+  strict = with_minimums(machine, [20, 0, 0, 40])
+  proposal = propose(strict, year)
+  expect not proposal.effort.is_exhaustive
+  for mix in [proposal.without_margin, proposal.mix] {
+    expect model_is_valid(strict, mix) and model_shortfalls(strict, mix).is_empty()
+    expect model_score(strict, mix, year).0 == 260
+  }
 }
 
 type Capacity = Int where 5 <= it <= 35
