@@ -39,6 +39,16 @@ pub fn propose(machine: Machine, periods: [Period]) -> Proposal {
   claim machine.meets_minimums(result.mix) or machine.current == result.mix
   claim machine.meets_minimums(result.without_margin) or machine.current == result.without_margin
 
+  // A current mix that falls short is only kept if every swap that would make it up refuses more.
+  claim every other: Mix {
+    if Stock(other) returns swapped {
+      if not machine.meets_minimums(result.mix) and machine.is_made_up_by_swap(result.mix, other) {
+        refusal_count(swapped.piles, machine.payout, periods)
+          > refusal_count(Stock(result.mix).piles, machine.payout, periods)
+      }
+    }
+  }
+
   // A margin never costs a past customer.
   claim refusal_count(Stock(result.mix).piles, machine.payout, periods)
     <= refusal_count(Stock(result.without_margin).piles, machine.payout, periods)
