@@ -33,6 +33,9 @@ that meets the minimums anyway, leave out the machine's `current`.
 17. The report never says that no further amount fails when a missed refill would refuse an amount
     that the freshly loaded machine pays.
 18. A slip says that it's short of a minimum just when it is.
+19. A current mix that's short of one note is never kept if swapping bundles of one other note, for
+    the same money in that note, gives a valid mix that meets the minimums and refuses no more past
+    withdrawals.
 
 ## Other rules
 - The bank's machines pay by one of two rules, each with a limit on the notes in one payout: largest
@@ -53,6 +56,7 @@ that meets the minimums anyway, leave out the machine's `current`.
 - A mix's room is the largest margin, up to 100, at which it refuses no extra customer.
 - A margin doesn't change whether every mix is tried. The count of mixes includes those that were
   tried for the plan with no margin, each once.
+- Swaps are only tried when the current mix would otherwise be kept short, and count as mixes tried.
 - On a large machine the search may miss the best mix, so long as the report says that it didn't try
   every possibility.
 - A machine may have up to 12 cassettes, and that many may be slow. The bank's have four or five.

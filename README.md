@@ -123,6 +123,12 @@ The exit code is still 0, and the slip has a line for each note that it's short 
 
     Short of a minimum: fewer than 250 x 50s.
 
+Where not every mix is tried, the search may miss one that meets the minimums and refuses no more. But
+a current mix that's short of one note is never kept if swapping bundles of one other note, for just
+the same money in that note, gives a valid mix that meets the minimums and refuses no more past
+withdrawals. That's the limit of the promise: a mix that's short of two notes, or that needs any other
+change, may still be kept.
+
 ## Input
 Money is in whole units of one currency. The first file is a JSON list of machines, like
 [examples/machines.json](examples/machines.json):
@@ -180,6 +186,8 @@ Proved for every input, in any run that finishes without a panic:
 - **Minimums.** Any new mix meets every minimum, whether or not every mix is tried. That includes the
   mix behind "With no margin it would load". A current mix that's kept may fall short. Minimums are
   found to be impossible just when no valid mix meets them.
+- **Swaps.** If a current mix is kept although it falls short, then every valid mix that meets the
+  minimums by swapping one of its notes for the same money in another refuses more past withdrawals.
 - **A margin.** With one, the proposed mix never refuses more past withdrawals than the mix that's
   proposed without one, whether or not every mix is tried.
 - **Room.** A mix's room is at least a margin just when it refuses no extra customer at that margin.
@@ -192,9 +200,8 @@ Proved for every input, in any run that finishes without a panic:
   it. That can't see past a pipe, as with `| tee`. A run only succeeds if no printing or saving failed.
 
 The proofs don't cover reading the two files, the text of the reports and slips, or the exit codes.
-Nor do they say that the best mix is found, or that a current mix that falls short is replaced. Where
-not every mix is tried, a short mix can be kept although another would meet the minimums and refuse no
-more. [REVIEWS.md](REVIEWS.md) has a case.
+Nor do they say that the best mix is found, or that a current mix that falls short is replaced when
+that takes more than one swap.
 
 Only tested, against a [slow model](src/model.tests) on small generated inputs:
 - That each row of the withdrawals file reaches its own machine, with its date, time and amount, and

@@ -17,7 +17,7 @@ spec fn has_bundles(machine: Machine, fills: [Fill], bundles: [Size]) -> Bool {
 }
 
 // Whether they hold just the bundles that the minimums take, and those that were ordered.
-spec fn has_order(machine: Machine, fills: [Fill], order: [Size]) -> Bool {
+pub spec fn has_order(machine: Machine, fills: [Fill], order: [Size]) -> Bool {
   order.size == machine.denominations.size and every kind, supplied in machine.denominations {
     notes_of(fills, supplied.note) == (supplied.fewest_bundles() + order[kind]) * supplied.bundle
   }

@@ -183,7 +183,7 @@ proof fn minimums_take_whole_bundles(machine: Machine, mix: [Fill], smallest: [S
   }
 }
 
-proof fn notes_are_whole_bundles(fills: [Fill], supplied: Denomination) {
+pub proof fn notes_are_whole_bundles(fills: [Fill], supplied: Denomination) {
   require every fill in fills {
     fill.note != supplied.note or fill.count % supplied.bundle == 0
   }
@@ -191,4 +191,14 @@ proof fn notes_are_whole_bundles(fills: [Fill], supplied: Denomination) {
   claim notes_of(fills, supplied.note) % supplied.bundle == 0
 
   if fills.size > 0 { notes_are_whole_bundles(fills[1..], supplied) }
+}
+
+pub proof fn one_order_has_the_same_notes(machine: Machine, a: [Fill], b: [Fill], order: [Size]) {
+  require machine.holds(a), machine.holds(b)
+  require has_order(machine, a, order), has_order(machine, b, order)
+  claim every note: Int { notes_of(a, note) == notes_of(b, note) }
+
+  prove every note: Int { notes_of(a, note) == notes_of(b, note) } by {
+    cases machine.denominations.any(supplied => supplied.note == note)
+  }
 }

@@ -75,7 +75,8 @@ pub fn propose(machine: Machine, periods: [Period]) -> Proposal {
   outcome = search.best_order(plain, periods)
   without_margin = better_of_current_and(packed(plain, outcome), plain, periods, extras: [])
 
-  // Dropping the margin leaves the minimums as they are.
+  // Dropping the margin leaves the minimums and the swaps as they are.
+  proof margin_changes_no_minimum(machine, plain, without_margin)
   prove machine.meets_minimums(without_margin) or machine.current == without_margin
   margin = machine.margin
     else return Proposal { mix: without_margin, without_margin, effort: outcome.effort }
@@ -91,11 +92,9 @@ pub fn propose(machine: Machine, periods: [Period]) -> Proposal {
 
   // So only the current mix can fall short.
   prove machine.meets_minimums(found)
-  Proposal {
-    mix: better_of_current_and(found, machine, periods, extras),
-    without_margin,
-    effort: second.effort,
-  }
+  mix = better_of_current_and(found, machine, periods, extras)
+  prove machine.meets_minimums(mix) or mix == without_margin
+  Proposal { mix, without_margin, effort: second.effort }
 }
 
 // What a proposal gives as the mix without a margin is just what a run without one proposes.
@@ -109,6 +108,7 @@ pub proof fn mix_without_margin_is_the_plain_one(machine: Machine, periods: [Per
 
 fn packed(machine: Machine, outcome: search.Outcome) -> Mix {
   claim machine.meets_minimums(result)
+  claim machine.allows(result) and packing.has_order(machine, result, outcome.order)
 
   packing.pack(machine, outcome.order) else panic("the search only tries orders that fit")
 }
@@ -124,6 +124,19 @@ fn better_of_current_and(
   claim if result != found and not machine.meets_minimums(result) {
     refusal_count(Stock(result).piles, machine.payout, periods)
       < refusal_count(Stock(found).piles, machine.payout, periods)
+  }
+
+  // So every swap refuses more too, if what was found is as good as they are.
+  claim every other: Mix {
+    if Stock(other) returns swapped {
+      if result != found
+          and not machine.meets_minimums(result)
+          and search.rivals_swaps(machine, found, periods)
+          and machine.is_made_up_by_swap(result, other) {
+        refusal_count(swapped.piles, machine.payout, periods)
+          > refusal_count(Stock(result).piles, machine.payout, periods)
+      }
+    }
   }
 
   current = machine.current else return found
@@ -148,4 +161,13 @@ fn better_of(
 ) -> Mix {
   is_better = score(machine, rival, periods, extras).beats(score(machine, kept, periods, extras))
   if is_better { rival } else { kept }
+}
+
+proof fn margin_changes_no_minimum(machine: Machine, plain: Machine, mix: Mix) {
+  require plain == Machine { ..machine, margin: none }
+  claim machine.meets_minimums(mix) == plain.meets_minimums(mix)
+  claim machine.allows(mix) == plain.allows(mix)
+  claim every other: Mix {
+    if machine.is_made_up_by_swap(mix, other) { plain.is_made_up_by_swap(mix, other) }
+  }
 }

@@ -2,7 +2,7 @@
 import ./history { Period, Withdrawal, counts_toward_idle }
 import ./machine { Fill, Machine }
 import ./payout { Pile, Rule, worth }
-import ./stock { Stock }
+import ./stock { Stock, is_load_of, piles_go_by_counts }
 
 // `refused` counts past withdrawals, and `idle` is the cash that they leave at the end of each
 // period that counts toward it, added up.
@@ -32,6 +32,19 @@ pub spec fn refusals(load: [Pile], rule: Rule, withdrawals: [Withdrawal]) -> [Wi
 // The number of customers who are refused, if every period starts from this load.
 pub spec fn refusal_count(load: [Pile], rule: Rule, periods: [Period]) -> Int {
   periods.sum(period => refusals(load, rule, period.withdrawals).size)
+}
+
+// These two say that of a mix. They don't name `Stock.new`, which isn't proved to return.
+pub spec fn mix_refuses(machine: Machine, mix: [Fill], periods: [Period], count: Int) -> Bool {
+  every load: List<Pile> {
+    if is_load_of(load, mix) { refusal_count(load, machine.payout, periods) == count }
+  }
+}
+
+pub spec fn refuses_at_least(machine: Machine, mix: [Fill], periods: [Period], count: Int) -> Bool {
+  every load: List<Pile> {
+    if is_load_of(load, mix) { refusal_count(load, machine.payout, periods) >= count }
+  }
 }
 
 // The number of extra customers who are refused, from what each period's past customers left.
@@ -78,6 +91,7 @@ pub fn score(
   extras: [List<Withdrawal>] = [],
 ) -> Score {
   claim result.refused == refusal_count(Stock(mix).piles, machine.payout, periods)
+  claim is_load_of(Stock(mix).piles, mix) and mix_refuses(machine, mix, periods, result.refused)
   claim result.extras_refused
     == extra_refusal_count(Stock(mix).piles, machine.payout, periods, extras)
   claim result.idle == idle_cash(
@@ -88,6 +102,12 @@ pub fn score(
   )
 
   full = Stock(mix)
+  prove every load: List<Pile> {
+    if is_load_of(load, mix) { load == full.piles }
+  } by {
+    if is_load_of(load, mix) { piles_go_by_counts(load, full.piles) }
+  }
+
   counted = counts_toward_idle(periods, machine.refill_days)
   var total = Score { refused: 0, idle: 0 }
   for at, period in periods {

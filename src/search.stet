@@ -1,12 +1,15 @@
 // Looks for the order with the best score. It tries them all if there are few enough. Otherwise it
 // starts from each set of denominations and from the current mix, and moves bundles for as long as
 // that helps.
+part search_spec
+
 import parallel
 import ./history { Period, Withdrawal }
-import ./machine { Machine }
+import ./machine { Fill, Machine, Mix, notes_of }
 import ./moves
-import ./packing { Order, fits, pack, smallest_order }
-import ./replay { Score }
+import ./packing { Order, fits, has_order, one_order_has_the_same_notes, pack, smallest_order }
+import ./replay { Score, mix_refuses, refuses_at_least }
+import ./swaps { swaps_from }
 
 // Every order is tried if that means replaying no more than this many withdrawals, which takes a
 // second or two. It's a count and not a time, so that the same input always gives the same plan.
@@ -31,6 +34,7 @@ type Search {
   extras: [List<Withdrawal>] = [],
   scores: Map<Order, Score> = Map(),
 }
+  claim every order, score in @scores { order_refuses(@machine, @periods, order, score.refused) }
 
 // The machine's minimums have to be possible.
 pub fn best_order(
@@ -38,10 +42,18 @@ pub fn best_order(
   periods: [Period],
   budget: Size = exhaustive_budget,
 ) -> Outcome {
+  // However the rest of the search goes, it misses no swap that could replace a short current mix.
+  claim every mix: Mix {
+    if machine.allows(mix) and has_order(machine, mix, result.order) {
+      rivals_swaps(machine, mix, periods)
+    }
+  }
+
   var search = Search { machine, periods }
   cost = periods.sum(period => period.withdrawals.size) + cost_of_an_order
   all_orders = every_order(machine, max_orders: budget / cost)
-  best = if all_orders is some(orders) { search.best_of(orders) } else { search.explore() }
+  found = if all_orders is some(orders) { search.best_of(orders) } else { search.explore() }
+  best = search.try_swaps(found)
   effort = Effort { mixes_tried: search.scores.size, is_exhaustive: all_orders is not none }
   Outcome { order: best.order, effort, tried: search.scores.keys() }
 }
@@ -88,6 +100,8 @@ fn every_order(machine: Machine, max_orders: Size) -> List<Order>? {
 }
 
 fn Search.explore(edit self) -> Trial {
+  claim order_refuses(@machine, @periods, result.order, result.score.refused)
+
   starts = @ranked(moves.starting_orders(@machine))
   swept = starts.first_items(start_count).map(start => @sweep(start).order)
   finalists = @ranked(swept)
@@ -101,8 +115,26 @@ fn Search.explore(edit self) -> Trial {
   @best_of(polished)
 }
 
+// A current mix that falls short is kept if what was found refuses more. Before that happens, this
+// tries every swap that would meet the minimums.
+fn Search.try_swaps(edit self, found: Trial) -> Trial {
+  proved require order_refuses(@machine, @periods, found.order, found.score.refused)
+  claim order_refuses(@machine, @periods, result.order, result.score.refused)
+  claim is_no_worse_than_swaps(@machine, @periods, result.score.refused)
+
+  current = @machine.current else return found
+  if @machine.fault(current) is not none or @machine.shortfalls(current).is_empty() { return found }
+  refused_now = replay.score(@machine, current, @periods).refused
+  if found.score.refused <= refused_now { return found }
+
+  best = @best_of([copy found.order] + swaps_from(@machine, current))
+  if best.score.beats(found.score) { @polish(best) } else { found }
+}
+
 // Takes long steps while they help, and then shorter ones, down to a single bundle.
 fn Search.sweep(edit self, start: Trial) -> Trial {
+  claim result == start or order_refuses(@machine, @periods, result.order, result.score.refused)
+
   var best = start, step = moves.longest_step(start.order)
   while step > 0 {
     next = @best_of([copy best.order] + moves.steps_from(@machine, best.order, step))
@@ -114,6 +146,9 @@ fn Search.sweep(edit self, start: Trial) -> Trial {
 
 // Goes on until neither a sweep nor a small change to several notes at once helps.
 fn Search.polish(edit self, start: Trial) -> Trial {
+  claim result == start or order_refuses(@machine, @periods, result.order, result.score.refused)
+  claim result.score.refused <= start.score.refused
+
   var best = start
   loop {
     nearby = moves.nudges_from(@machine, best.order) + moves.exchanges_from(@machine, best.order)
@@ -123,17 +158,34 @@ fn Search.polish(edit self, start: Trial) -> Trial {
   }
 }
 
-fn Search.best_of(edit self, orders: [Order]) -> Trial { @ranked(orders)[0] }
+fn Search.best_of(edit self, orders: [Order]) -> Trial {
+  claim order_refuses(@machine, @periods, result.order, result.score.refused)
+  claim every order in orders {
+    every mix: Mix {
+      if @machine.allows(mix) and has_order(@machine, mix, order) {
+        refuses_at_least(@machine, mix, @periods, result.score.refused)
+      }
+    }
+  }
+
+  @ranked(orders)[0]
+}
 
 // Replays the orders that are new, and returns each order once, best first. The earlier wins a tie.
 fn Search.ranked(edit self, orders: [Order]) -> List<Trial> {
+  claim every trial in result {
+    order_refuses(@machine, @periods, trial.order, trial.score.refused)
+  }
+
+  claim every order in orders {
+    any trial in result { trial.order == order }
+  }
+
+  claim every trial in result { result[0].score.refused <= trial.score.refused }
+
   different = Set.of(orders).keys()
   untried = different.filter(order => not @scores.has(order))
-  scores = parallel.map(untried, order => {
-    mix = pack(@machine, order) else panic("only orders that fit are tried")
-    replay.score(@machine, mix, @periods, @extras)
-  })
-
+  scores = parallel.map(untried, order => replay_order(@machine, @periods, @extras, order))
   for i, order in untried { @scores[order] = scores[i] }
 
   var trials = different.map(order => Trial {
@@ -143,4 +195,26 @@ fn Search.ranked(edit self, orders: [Order]) -> List<Trial> {
 
   trials.sort_with((a, b) => a.score.beats(b.score))
   trials
+}
+
+fn replay_order(
+  machine: Machine,
+  periods: [Period],
+  extras: [List<Withdrawal>],
+  order: Order,
+) -> Score {
+  claim order_refuses(machine, periods, order, result.refused)
+
+  mix = pack(machine, order) else panic("only orders that fit are tried")
+  prove every other: Mix {
+    if machine.allows(other) and has_order(machine, other, order) {
+      every note: Int { notes_of(other, note) == notes_of(mix, note) }
+    }
+  } by {
+    if machine.allows(other) and has_order(machine, other, order) {
+      one_order_has_the_same_notes(machine, other, mix, order)
+    }
+  }
+
+  replay.score(machine, mix, periods, extras)
 }

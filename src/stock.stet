@@ -1,6 +1,6 @@
 // The notes in a machine. They come only from a mix, and leave only by a payout.
 import ./cash { Amount }
-import ./machine { Fill }
+import ./machine { Fill, notes_of }
 import ./payout { Pile, Rule, is_descending, note_count, pays, without_picks, worth }
 
 pub type Stock {
@@ -19,6 +19,7 @@ pub fn Stock.new(mix: [Fill]) -> Stock {
 
   // Each note has one pile, and the largest comes first.
   claim every i in 1..result.piles.size { result.piles[i - 1].note > result.piles[i].note }
+  claim is_load_of(result.piles, mix)
 
   var piles = List<Pile>()
   for fill in mix {
@@ -69,6 +70,45 @@ pub fn Stock.pay(edit self, rule: Rule, amount: Amount) -> Bool {
 
   proof totals_fall_by_picks(@picks, before, @piles, amount)
   true
+}
+
+pub spec fn count_in(piles: [Pile], note: Int) -> Int {
+  piles.sum(pile => if pile.note == note { pile.count } else { 0 })
+}
+
+// Whether each note has one pile, which isn't empty, and the largest comes first.
+pub spec fn is_tidy(piles: [Pile]) -> Bool {
+  (every i in 1..piles.size { piles[i - 1].note > piles[i].note })
+    and every pile in piles { pile.count > 0 }
+}
+
+// Whether these piles are just the notes of this mix.
+pub spec fn is_load_of(piles: [Pile], mix: [Fill]) -> Bool {
+  is_tidy(piles) and every note: Int { count_in(piles, note) == notes_of(mix, note) }
+}
+
+// So it makes no difference which cassettes the notes are in.
+pub proof fn piles_go_by_counts(piles: [Pile], others: [Pile]) {
+  require is_tidy(piles), is_tidy(others)
+  require every note: Int { count_in(piles, note) == count_in(others, note) }
+  claim piles == others
+
+  if piles.size > 0 { first_pile_is_largest(piles) }
+  if others.size > 0 { first_pile_is_largest(others) }
+  if piles.size > 0 and others.size > 0 {
+    prove piles[0] == others[0]
+    piles_go_by_counts(piles[1..], others[1..])
+  }
+}
+
+proof fn first_pile_is_largest(piles: [Pile]) {
+  require is_tidy(piles), piles.size > 0
+  claim count_in(piles, piles[0].note) == piles[0].count
+  claim every note: Int {
+    if note > piles[0].note { count_in(piles, note) == 0 }
+  }
+
+  if piles.size > 1 { first_pile_is_largest(piles[1..]) }
 }
 
 proof fn picks_are_there(picks: [Int], piles: [Pile], amount: Int) {

@@ -1,0 +1,105 @@
+// The ways to make up a note that a mix is short of, by swapping bundles of one other note for the
+// same money.
+part swaps_lemmas
+
+import ./machine { Denomination, Fill, Machine, Mix, count_of, notes_of }
+import ./packing { Order, fits, has_order, notes_are_whole_bundles }
+
+// Every such swap of a valid mix that fits the machine and meets the minimums.
+pub fn swaps_from(machine: Machine, mix: [Fill]) -> List<Order> {
+  proved require machine.allows(mix)
+  claim every other: Mix {
+    if machine.is_made_up_by_swap(mix, other) {
+      any order in result { has_order(machine, other, order) }
+    }
+  }
+
+  gained = machine.denominations.find_where(supplied => {
+    count_of(mix, supplied.note) < supplied.minimum()
+  }) else return []
+
+  var orders = List<Order>()
+  for given in 0..machine.denominations.size {
+    invariant every other: Mix {
+      every earlier in 0..given {
+        if machine.is_swap(mix, other, earlier, gained) {
+          any order in orders { has_order(machine, other, order) }
+        }
+      }
+    }
+
+    orders.append(swaps_between(machine, mix, given, gained))
+  }
+
+  orders
+}
+
+// Those that give up some of one denomination. The smallest comes first, so that it wins a tie.
+fn swaps_between(machine: Machine, mix: [Fill], given: Size, gained: Size) -> List<Order> {
+  proved require machine.allows(mix)
+  claim every other: Mix {
+    if machine.is_swap(mix, other, given, gained) {
+      any order in result { has_order(machine, other, order) }
+    }
+  }
+
+  from = machine.denominations[given]
+  to = machine.denominations[gained]
+  held = machine.denominations.map(supplied => count_of(mix, supplied.note) / supplied.bundle)
+  prove every other: Mix {
+    if machine.is_swap(mix, other, given, gained) { 0 <= bundles_of(other, from) < held[given] }
+  } by {
+    if machine.is_swap(mix, other, given, gained) {
+      swap_gives_bundles(machine, mix, other, given, gained)
+    }
+  }
+
+  var orders = List<Order>()
+  for kept in reverse 0..held[given] {
+    invariant every other: Mix {
+      if machine.is_swap(mix, other, given, gained) and bundles_of(other, from) >= kept {
+        any order in orders { has_order(machine, other, order) }
+      }
+    }
+
+    money = (held[given] - kept) * from.bundle_value()
+    var bundles = copy held
+    bundles[given] = kept
+    bundles[gained] += money / to.bundle_value()
+    prove every other: Mix {
+      if machine.is_swap(mix, other, given, gained) and bundles_of(other, from) == kept {
+        money % to.bundle_value() == 0 and is_exactly(machine, other, bundles)
+      }
+    } by {
+      if machine.is_swap(mix, other, given, gained) {
+        swap_gives_bundles(machine, mix, other, given, gained)
+      }
+    }
+
+    if money % to.bundle_value() != 0 { continue }
+    if order_of(machine, bundles) is some(order) { orders.push(order) }
+  }
+
+  orders
+}
+
+// The order for just these bundles of each note, if they meet the minimums and fit.
+fn order_of(machine: Machine, bundles: [Int]) -> Order? {
+  claim every other: Mix {
+    if machine.allows(other)
+        and machine.meets_minimums(other)
+        and is_exactly(machine, other, bundles) {
+      result is some(order) and has_order(machine, other, order)
+    }
+  }
+
+  kinds = machine.denominations
+  extra = List.filled_by(bundles.size, kind => bundles[kind] - kinds[kind].fewest_bundles())
+  if extra.any(count => count < 0) { return none }
+  order = extra.map(count => Size(count))
+  prove every other: Mix {
+    if is_exactly(machine, other, bundles) { has_order(machine, other, order) }
+  }
+
+  if fits(machine, order) { order } else { none }
+}
