@@ -197,8 +197,4 @@ pub proof fn one_order_has_the_same_notes(machine: Machine, a: [Fill], b: [Fill]
   require machine.holds(a), machine.holds(b)
   require has_order(machine, a, order), has_order(machine, b, order)
   claim every note: Int { notes_of(a, note) == notes_of(b, note) }
-
-  prove every note: Int { notes_of(a, note) == notes_of(b, note) } by {
-    cases machine.denominations.any(supplied => supplied.note == note)
-  }
 }

@@ -77,6 +77,8 @@ pub fn propose(machine: Machine, periods: [Period]) -> Proposal {
 
   // Dropping the margin leaves the minimums and the swaps as they are.
   proof margin_changes_no_minimum(machine, plain, without_margin)
+
+  // So this only falls short if it's the current mix.
   prove machine.meets_minimums(without_margin) or machine.current == without_margin
   margin = machine.margin
     else return Proposal { mix: without_margin, without_margin, effort: outcome.effort }
@@ -93,6 +95,8 @@ pub fn propose(machine: Machine, periods: [Period]) -> Proposal {
   // So only the current mix can fall short.
   prove machine.meets_minimums(found)
   mix = better_of_current_and(found, machine, periods, extras)
+
+  // And if it does, it was kept without the margin too, where the swaps were tried.
   prove machine.meets_minimums(mix) or mix == without_margin
   Proposal { mix, without_margin, effort: second.effort }
 }

@@ -95,10 +95,7 @@ pub proof fn piles_go_by_counts(piles: [Pile], others: [Pile]) {
 
   if piles.size > 0 { first_pile_is_largest(piles) }
   if others.size > 0 { first_pile_is_largest(others) }
-  if piles.size > 0 and others.size > 0 {
-    prove piles[0] == others[0]
-    piles_go_by_counts(piles[1..], others[1..])
-  }
+  if piles.size > 0 and others.size > 0 { piles_go_by_counts(piles[1..], others[1..]) }
 }
 
 proof fn first_pile_is_largest(piles: [Pile]) {

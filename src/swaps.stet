@@ -97,9 +97,5 @@ fn order_of(machine: Machine, bundles: [Int]) -> Order? {
   extra = List.filled_by(bundles.size, kind => bundles[kind] - kinds[kind].fewest_bundles())
   if extra.any(count => count < 0) { return none }
   order = extra.map(count => Size(count))
-  prove every other: Mix {
-    if is_exactly(machine, other, bundles) { has_order(machine, other, order) }
-  }
-
   if fits(machine, order) { order } else { none }
 }
