@@ -1,13 +1,7 @@
 # Notes
 
-## Open question
-**Should a minimum be allowed to cost customers whom the current mix pays?** The ticket for
-`at_least` says that a current mix that falls short is replaced, and also that it's still valid.
-SPEC.md says that the proposed mix never refuses more than a valid current mix does (rule 5). The two
-clash when the best mix that meets the minimums refuses more past withdrawals than the current one.
-The ticket doesn't lift rule 5, so in just that case the current mix is kept: the report says "Keep
-the current mix." and lists what it's short of, and the slip is for that mix. To get the best mix
-that meets the minimums anyway, leave out the machine's `current`.
+## Open questions
+None.
 
 ## Rules that must always hold
 1. A customer gets exactly the amount they asked for, or nothing.
@@ -21,7 +15,8 @@ that meets the minimums anyway, leave out the machine's `current`.
 8. A packing slip shows the same mix as the machine's report.
 9. Where the records have a whole period, a partly covered one never counts toward idle money, either
    in the report or in choosing the mix. A hole of fewer than `refill_days` days counts as quiet days.
-10. A run that exits 0 has lost neither its reports nor its slips.
+10. A run that exits 0 has lost neither its reports nor its slips, unless one file was given to both
+    `--slips` and `| tee`.
 11. A margin never costs a past customer. With one, the proposed mix never refuses more past
     withdrawals than the mix proposed without one, even where not every mix is tried.
 12. A given mix shows the same withdrawals refused and the same idle money at every margin, and with
@@ -75,7 +70,8 @@ that meets the minimums anyway, leave out the machine's `current`.
 - A valid current mix that meets the minimums is kept unless another is strictly better. One that
   isn't valid is shown with the reason, and is replaced even by a mix that refuses more.
 - A valid current mix that falls short of a minimum is replaced, even by a mix with more idle money or
-  one that refuses more extra customers, but not by one that refuses more past withdrawals.
+  one that refuses more extra customers. It's kept if every mix that was found to meet the minimums
+  refuses more past withdrawals.
 - A minimum is a whole number from 0 to 1,000,000, and 0 or null means none. It counts notes and not
   bundles, in all cassettes together, even in a current mix that isn't valid.
 - Only mixes that meet the minimums are tried and counted, with a margin or without, and it's their

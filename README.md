@@ -164,6 +164,9 @@ their sizes differ or there are a dozen notes to choose from, and so can finding
 are impossible. A margin adds a second search, so it takes two to three times as long, or up to five
 times at a margin of 100.
 
+Small bundles may be slow, since there are more mixes to try. 100,000 withdrawals that took 12 seconds
+in bundles of 100 took 56 in bundles of 10.
+
 ## What's proved, and what's tested
 Proved for every input, in any run that finishes without a panic:
 - **Payouts.** A payout adds up to exactly the amount asked for, within the limit on notes, and
