@@ -1,7 +1,6 @@
 // The payout rules: which notes a machine picks to pay an amount.
 part payout_spec, payout_lemmas
 
-import hint
 import ./cash { Amount, Note, NoteCount, PositiveCount }
 
 // All of a machine's notes of one value, whichever cassettes they're in.
@@ -92,7 +91,14 @@ fn fewest_notes(
     best.sum() > max_notes
   }
 
-  top = piles.first() else return if amount == 0 { 0 } else { none }
+  // Most payouts are made up before the smallest note, so this saves a call for each pile left.
+  if amount == 0 {
+    picks.fill(0)
+    proof nothing_takes_no_notes(picks, piles)
+    return 0
+  }
+
+  top = try piles.first()
   next_note = if piles.size > 1 { piles[1].note } else { 0 }
   var fewest: NoteCount? = none, allowed: Int = max_notes
   prove every other: List<Int> {
@@ -175,7 +181,6 @@ fn can_always_trade_up(piles: [Pile], count: Size, rest: Int) -> Bool {
 fn untradable_worth(piles: [Pile], larger: Note, spare: Size) -> Int {
   claim result == worth_with_no_trade(piles, larger, spare)
 
-  hint.no_inline()  // Inlining this slows the payouts that never need it.
   piles.sum(pile => pile.note * pile.untradable(larger, spare))
 }
 

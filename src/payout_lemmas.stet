@@ -122,3 +122,25 @@ proof fn none_is_shorter(picks: [Int], piles: [Pile], amount: Int, count: Int) {
     none_is_shorter(picks[1..], piles[1..], amount - count * piles[0].note, 0)
   }
 }
+
+// No picks is the only way to pay nothing, so it's the shortest.
+proof fn nothing_takes_no_notes(picks: [Int], piles: [Pile]) {
+  require picks.size == piles.size, every pick in picks { pick == 0 }
+  claim pays(picks, piles, 0) and picks.sum() == 0 and shortest_picks(piles, 0, 0) == picks
+  claim every other: List<Int> {
+    if pays(other, piles, 0) { other.sum() >= 0 }
+  }
+
+  prove every other: List<Int> {
+    if pays(other, piles, 0) { other.sum() >= 0 }
+  } by {
+    if pays(other, piles, 0) { amount_is_bounded(other, piles, 0, 1_000_000_000) }
+  }
+
+  if piles.size > 0 {
+    nothing_takes_no_notes(picks[1..], piles[1..])
+    if shortest_picks(piles, 0, 1) is some(rival) {
+      amount_is_bounded(rival[1..], piles[1..], -rival[0] * piles[0].note, 1_000_000_000)
+    }
+  }
+}
