@@ -137,10 +137,5 @@ proof fn nothing_takes_no_notes(picks: [Int], piles: [Pile]) {
     if pays(other, piles, 0) { amount_is_bounded(other, piles, 0, 1_000_000_000) }
   }
 
-  if piles.size > 0 {
-    nothing_takes_no_notes(picks[1..], piles[1..])
-    if shortest_picks(piles, 0, 1) is some(rival) {
-      amount_is_bounded(rival[1..], piles[1..], -rival[0] * piles[0].note, 1_000_000_000)
-    }
-  }
+  if piles.size > 0 { nothing_takes_no_notes(picks[1..], piles[1..]) }
 }
