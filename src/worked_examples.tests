@@ -1,0 +1,75 @@
+// The owner's worked examples. Each is a file in worked_examples/, with a run's inputs and all that
+// it prints and saves. Its test here says what it shows, and quotes the lines that matter.
+import server/scenarios { CommandResult, read_file, run_command }
+import ./main
+import ./model_output { plain_lines }
+
+const example_files = embed "worked_examples/"
+
+// An example is made of sections, each under a line such as "--- stdout".
+fn sections_of(example: Str) -> Map<Text, Text> {
+  (_, bytes) = example_files.first_where(((name, _)) => name == "{example}.txt")
+    else panic("the example has a file")
+  var sections = Map<Text, Text>(), title = ""
+  for line in (bytes.utf8() else panic("an example is text")).lines() {
+    if line.strip_prefix("--- ") is some(next) {
+      title = next
+    } else {
+      sections.get_or_insert(title, "").add("{line}\n")
+    }
+  }
+
+  sections
+}
+
+// Runs an example through the real main, and checks all that it prints and leaves on the disk. A
+// section that's left out means no such output, or an exit code of 0. The lines in `shows` have to
+// be among those printed, in that order, with any spacing.
+fn expect_example(example: Str, shows: [Str]) {
+  sections = sections_of(example)
+  arguments = sections.get("arguments") else panic("an example has arguments")
+  machines = sections.get("machines.json") else panic("an example has machines")
+  withdrawals = sections.get("withdrawals.csv") else panic("an example has withdrawals")
+  exit_code = (sections.get("exit code") else "0").trim().to_int() else panic("it's a number")
+  expected = CommandResult {
+    exit_code: u8(exit_code),
+    stdout: sections.get("stdout") else "",
+    stderr: sections.get("stderr") else "",
+  }
+
+  files = [("machines.json", machines.bytes), ("withdrawals.csv", withdrawals.bytes)]
+  scenarios.run(main.main, autostart: false, files: files, () => {
+    ran = run_command(arguments.trim())
+    var unread = plain_lines(ran.stderr + ran.stdout)
+    for line in shows {
+      expect unread.has(line)
+      unread = unread.split_off((unread.find(line) else panic("it has the line")) + 1)
+    }
+
+    expect ran == expected
+    for file in ["machines.json", "withdrawals.csv", "slips.txt"] {
+      expect read_file(file) == sections.get(file)
+    }
+  })
+}
+
+// What fails after a missed refill. A row of failing amounts has the amount, its first day, the
+// cash still inside, and the times that it's refused.
+
+test "one refusal on schedule doesn't hide what a missed refill would refuse" with scenarios {
+  expect_example("missed_refill_after_refusal", shows: [
+    "Withdrawals refused 1",
+    "Next to fail if it misses a refill:",
+    "100 8 0 16",
+  ])
+}
+
+test "an amount that fails on schedule is only left out if a fresh load can't pay it"
+    with scenarios {
+  expect_example("missed_refill_leaves_out", shows: [
+    "60 1 400 2",
+    "100 2 40 1",
+    "Next to fail if it misses a refill:",
+    "100 3 0 1",
+  ])
+}
