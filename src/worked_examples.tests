@@ -73,3 +73,78 @@ test "an amount that fails on schedule is only left out if a fresh load can't pa
     "100 3 0 1",
   ])
 }
+
+// Idle money, in records that begin, end or break off between refills.
+
+test "a day after the last whole week adds no idle money" with scenarios {
+  expect_example("idle_day_after_last_week", shows: [
+    "Idle money counts only the whole refill periods: 1 of 2.",
+    "Idle at refill, on average 0",
+  ])
+}
+
+test "a partial period doesn't decide whether the current mix is kept" with scenarios {
+  expect_example("idle_decides_the_mix", shows: [
+    "Cassette 1 5 x 20s 2 x 50s",
+    "Idle at refill, on average 80 50",
+  ])
+}
+
+test "partly covered periods at both ends are left out of both columns" with scenarios {
+  expect_example("idle_partial_at_both_ends", shows: [
+    "Idle money counts only the whole refill periods: 2 of 4.",
+    "Idle at refill, on average 670 70",
+  ])
+}
+
+test "if no period is whole, they all count as idle, with the warning" with scenarios {
+  expect_example("idle_no_whole_period", shows: [
+    "Warning: the records cover no whole refill period, so the mix may be too small.",
+    "Idle at refill, on average 150",
+  ])
+}
+
+test "a busy partial period still sets the load" with scenarios {
+  expect_example("idle_busy_partial_period", shows: [
+    "Idle money counts only the whole refill periods: 2 of 3.",
+    "Cash loaded 400",
+  ])
+}
+
+test "periods beside a break may still be whole, and the average is rounded down" with scenarios {
+  expect_example("idle_beside_a_break", shows: [
+    "Idle money counts only the whole refill periods: 3 of 5.",
+    "Idle at refill, on average 33",
+  ])
+}
+
+test "each machine has its own whole periods, and no line about them if all are" with scenarios {
+  expect_example("idle_two_machines", shows: [
+    "== Square ==",
+    "== Museum ==",
+    "Idle money counts only the whole refill periods: 1 of 2.",
+  ])
+}
+
+test "a break of twelve days adds no idle money, though no period is empty" with scenarios {
+  expect_example("idle_break_of_twelve_days", shows: [
+    "Idle money counts only the whole refill periods: 2 of 4.",
+    "Idle at refill, on average 0",
+  ])
+}
+
+test "two days of records don't pass for two whole weeks" with scenarios {
+  expect_example("idle_two_days_of_records", shows: [
+    "Warning: the records cover no whole refill period, so the mix may be too small.",
+  ])
+}
+
+test "with weekly refills, seven missing days are a break and six aren't" with scenarios {
+  expect_example("idle_shortest_break", shows: [
+    "== Six ==",
+    "Idle at refill, on average 200",
+    "== Seven ==",
+    "Idle money counts only the whole refill periods: 1 of 3.",
+    "Idle at refill, on average 0",
+  ])
+}
