@@ -148,3 +148,65 @@ test "with weekly refills, seven missing days are a break and six aren't" with s
     "Idle at refill, on average 0",
   ])
 }
+
+// Planning with a safety margin.
+
+test "a margin buys room, and the report shows what it costs" with scenarios {
+  expect_example("margin_buys_room", shows: [
+    "Cash loaded 1,000 1,400",
+    "Room for more customers 0% 33%",
+    "With no margin it would load 1,000.",
+  ])
+}
+
+test "a margin adds the notes that the extra customers need" with scenarios {
+  expect_example("margin_adds_notes", shows: [
+    "Cassette 1 5 x 20s 10 x 20s",
+    "Extra customers refused 1 0",
+  ])
+}
+
+test "at the insured limit, some extra customers are refused and the run still succeeds"
+    with scenarios {
+  expect_example("margin_at_insured_limit", shows: [
+    "Cash loaded 1,200",
+    "Extra customers refused 6",
+  ])
+}
+
+test "a past customer comes before the extra ones, whose table repeats an amount" with scenarios {
+  expect_example("margin_past_customers_first", shows: [
+    "Withdrawals refused 1",
+    "50 1 200 1",
+    "First to fail among the extra customers:",
+    "50 2 0 1",
+  ])
+}
+
+test "a machine's margin of 0 outranks the option, and a current mix with room is kept"
+    with scenarios {
+  expect_example("margin_of_zero", shows: [
+    "Margin: 0% more customers in each period, 0 in all.",
+    "Margin: 25% more customers in each period, 1 in all.",
+    "Keep the current mix.",
+  ])
+}
+
+test "a machine's margin works without the option, and leaves out amounts that can't be made"
+    with scenarios {
+  expect_example("margin_leaves_out_amounts", shows: [
+    "Margin: 34% more customers in each period, 4 in all.",
+    "Withdrawals refused 2",
+    "Extra customers refused 0",
+  ])
+}
+
+test "a --margin over 100 is refused" with scenarios {
+  expect_example("margin_over_100", shows: ["cassette-mix: --margin must be 0 to 100 (see --help)"])
+}
+
+test "a negative margin is refused before any machine's report" with scenarios {
+  expect_example("margin_negative", shows: [
+    `cassette-mix: machines.json: "[1].margin": must be 0 to 100`,
+  ])
+}

@@ -1,0 +1,27 @@
+--- arguments
+machines.json withdrawals.csv --margin 20
+--- machines.json
+[{"name": "Park", "capacities": [100], "refill_days": 2, "insured_limit": 5000,
+  "denominations": [{"note": 50, "bundle": 5}],
+  "payout": {"method": "fewest_notes", "max_notes": 20}},
+ {"name": "Quay", "capacities": [200], "refill_days": 2, "insured_limit": 5000,
+  "denominations": [{"note": 20, "bundle": 10}],
+  "payout": {"method": "fewest_notes", "max_notes": 20},
+  "margin": -5}]
+--- withdrawals.csv
+machine,date,amount
+Park,2026-11-02,100
+Park,2026-11-03,150
+Quay,2026-11-02,200
+Quay,2026-11-02,100
+Quay,2026-11-02,300
+Quay,2026-11-03,100
+Quay,2026-11-03,200
+Quay,2026-11-03,100
+Quay,2026-11-04,100
+Quay,2026-11-04,100
+Quay,2026-11-05,200
+--- stderr
+cassette-mix: machines.json: "[1].margin": must be 0 to 100
+--- exit code
+2
