@@ -210,3 +210,73 @@ test "a negative margin is refused before any machine's report" with scenarios {
     `cassette-mix: machines.json: "[1].margin": must be 0 to 100`,
   ])
 }
+
+// Planning with a minimum of a note.
+
+test "a minimum is rounded up to whole bundles" with scenarios {
+  expect_example("minimum_rounded_up", shows: ["Cassette 2 8 x 50s"])
+}
+
+test "a current mix that falls short gives way to one with more idle money" with scenarios {
+  expect_example("minimum_adds_idle_money", shows: [
+    "Idle at refill, on average 0 200",
+    "The current mix has fewer than 6 x 50s.",
+  ])
+}
+
+test "a current mix that meets a minimum in two cassettes is kept" with scenarios {
+  expect_example("minimum_in_two_cassettes", shows: [
+    "Cassette 2 3 x 50s 3 x 50s",
+    "Cassette 3 6 x 50s 6 x 50s",
+    "Keep the current mix.",
+  ])
+}
+
+test "a minimum may cost a customer" with scenarios {
+  expect_example("minimum_costs_a_customer", shows: [
+    "Cassette 1 10 x 10s",
+    "Withdrawals refused 1",
+  ])
+}
+
+test "minimums apply with a margin, and to what it would load without one" with scenarios {
+  expect_example("minimum_with_margin", shows: [
+    "Cassette 2 8 x 50s",
+    "With no margin it would load 600.",
+  ])
+}
+
+test "a current mix may be both invalid and short of several notes" with scenarios {
+  expect_example("minimum_and_invalid_mix", shows: [
+    "The current mix isn't valid: cassette 1 has part of a bundle.",
+    "The current mix has fewer than 10 x 50s.",
+    "The current mix has fewer than 1,000 x 1s.",
+  ])
+}
+
+test "impossible minimums are refused before any machine's report" with scenarios {
+  expect_example("minimum_impossible", shows: [
+    `cassette-mix: machines.json: no valid mix meets every at_least of "Kiosk"`,
+  ])
+}
+
+test "a negative minimum is refused" with scenarios {
+  expect_example("minimum_negative", shows: [
+    `cassette-mix: machines.json: "[0].denominations[1].at_least": must be 0 to 1000000`,
+  ])
+}
+
+test "a slip lists what its own mix is short of" with scenarios {
+  expect_example("minimum_short_slip", shows: [
+    "PACKING SLIP: Library",
+    "Short of a minimum: fewer than 2 x 100s.",
+    "Short of a minimum: fewer than 4 x 50s.",
+    "PACKING SLIP: Museum",
+  ])
+}
+
+test "a slip's shortfall has commas, with a margin too" with scenarios {
+  expect_example("minimum_short_slip_with_margin", shows: [
+    "Short of a minimum: fewer than 1,500 x 50s.",
+  ])
+}
