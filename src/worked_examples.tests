@@ -280,3 +280,60 @@ test "a slip's shortfall has commas, with a margin too" with scenarios {
     "Short of a minimum: fewer than 1,500 x 50s.",
   ])
 }
+
+// Replaying withdrawals, and judging the current mix.
+
+test "a day's withdrawals are replayed by time, with columns in any order" with scenarios {
+  expect_example("replay_by_time", shows: ["First to fail with the proposed mix:", "100 1 0 1"])
+}
+
+test "a current mix that isn't valid is replaced, and the report says why" with scenarios {
+  expect_example("replay_invalid_current_mixes", shows: [
+    "The current mix isn't valid: cassette 1 is over its capacity.",
+    "The current mix isn't valid: cassette 2 has a note that isn't among the denominations.",
+    "Withdrawals refused 0 1",
+    "The current mix isn't valid: it's over the insured limit.",
+  ])
+}
+
+test "large amounts are paid exactly under a high limit on notes" with scenarios {
+  expect_example("replay_high_note_limit", shows: [
+    "Idle at refill, on average 3",
+    "Withdrawals refused 1",
+  ])
+}
+
+// Saving slips, and mistakes in the input.
+
+test "slips are saved as they'd be printed, and a row at an unlisted machine is skipped"
+    with scenarios {
+  expect_example("slips_saved", shows: [
+    `cassette-mix: skipped 1 withdrawal at "kiosk", which isn't a listed machine`,
+    "Cassette 1 6 x 20s",
+  ])
+}
+
+test "slips that can't be saved exit with 3, after the report" with scenarios {
+  expect_example("slips_not_saved", shows: [
+    "cassette-mix: the slips weren't written: missing/slips.txt: no such file or folder",
+    "== Kiosk ==",
+  ])
+}
+
+test "--slips never replaces an input, even by another name" with scenarios {
+  expect_example("slips_over_an_input", shows: [
+    "cassette-mix: --slips would overwrite one of the inputs",
+  ])
+}
+
+test "a margin of null is refused, even with --margin" with scenarios {
+  expect_example("input_null_margin", shows: [
+    "cassette-mix: machines.json: the margin of Kiosk must be a whole number from 0 to 100, not null",
+  ])
+}
+
+test "an amount like 1.000 is refused, since it may be a thousand" with scenarios {
+  expect_example("input_dotted_amount", shows: [
+    "cassette-mix: withdrawals.csv: line 4: the amount must be a whole number from 1 to 10^12, written like 1000 or 1000.00",
+  ])
+}
