@@ -128,31 +128,6 @@ pub spec fn Machine.meets_minimums(self, mix: [Fill]) -> Bool {
   every supplied in @denominations { notes_of(mix, supplied.note) >= (supplied.at_least else 0) }
 }
 
-// Whether `after` is valid and meets the minimums, by swapping some of one denomination in `before`
-// for the same money in one that it's short of.
-pub spec fn Machine.is_swap(self, before: [Fill], after: [Fill], given: Int, gained: Int) -> Bool {
-  from = @denominations.get(given) else return false
-  to = @denominations.get(gained) else return false
-  @allows(after)
-    and @meets_minimums(after)
-    and notes_of(before, to.note) < (to.at_least else 0)
-    and (notes_of(after, to.note) - notes_of(before, to.note)) * to.note
-      == (notes_of(before, from.note) - notes_of(after, from.note)) * from.note
-    and every kind, supplied in @denominations {
-      kind == given
-        or kind == gained
-        or notes_of(after, supplied.note) == notes_of(before, supplied.note)
-    }
-}
-
-// The same, for any two denominations.
-pub spec fn Machine.is_made_up_by_swap(self, before: [Fill], after: [Fill]) -> Bool {
-  opaque
-  any given in 0..@denominations.size {
-    any gained in 0..@denominations.size { @is_swap(before, after, given, gained) }
-  }
-}
-
 // Cassettes are counted from 0.
 pub type Fault =
   | over_capacity(cassette: Size)

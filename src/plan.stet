@@ -8,6 +8,7 @@ import ./payout { Pile, Rule }
 import ./replay { extra_refusal_count, idle_cash, refusal_count, score }
 import ./search
 import ./stock { Stock }
+import ./swaps { is_swap_to_minimums }
 
 // `without_margin` is the mix that would be proposed if the machine had no margin.
 pub data Proposal { mix: Mix, without_margin: Mix, effort: search.Effort }
@@ -42,7 +43,8 @@ pub fn propose(machine: Machine, periods: [Period]) -> Proposal {
   // A current mix that falls short is only kept if every swap that would make it up refuses more.
   claim every other: Mix {
     if Stock(other) returns swapped {
-      if not machine.meets_minimums(result.mix) and machine.is_made_up_by_swap(result.mix, other) {
+      if not machine.meets_minimums(result.mix)
+          and is_swap_to_minimums(machine, result.mix, other) {
         refusal_count(swapped.piles, machine.payout, periods)
           > refusal_count(Stock(result.mix).piles, machine.payout, periods)
       }
@@ -136,7 +138,7 @@ fn better_of_current_and(
       if result != found
           and not machine.meets_minimums(result)
           and search.rivals_swaps(machine, found, periods)
-          and machine.is_made_up_by_swap(result, other) {
+          and is_swap_to_minimums(machine, result, other) {
         refusal_count(swapped.piles, machine.payout, periods)
           > refusal_count(Stock(result).piles, machine.payout, periods)
       }
@@ -172,6 +174,6 @@ proof fn margin_changes_no_minimum(machine: Machine, plain: Machine, mix: Mix) {
   claim machine.meets_minimums(mix) == plain.meets_minimums(mix)
   claim machine.allows(mix) == plain.allows(mix)
   claim every other: Mix {
-    if machine.is_made_up_by_swap(mix, other) { plain.is_made_up_by_swap(mix, other) }
+    if is_swap_to_minimums(machine, mix, other) { is_swap_to_minimums(plain, mix, other) }
   }
 }

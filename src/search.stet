@@ -9,7 +9,7 @@ import ./machine { Fill, Machine, Mix, notes_of }
 import ./moves
 import ./packing { Order, fits, has_order, one_order_has_the_same_notes, pack, smallest_order }
 import ./replay { Score, mix_refuses, refuses_at_least }
-import ./swaps { swaps_from }
+import ./swaps { is_swap_to_minimums, swaps_from }
 
 // Every order is tried if that means replaying no more than this many withdrawals, which takes a
 // second or two. It's a count and not a time, so that the same input always gives the same plan.

@@ -15,7 +15,7 @@ spec fn order_refuses(machine: Machine, periods: [Period], order: [Size], refuse
 spec fn is_no_worse_than_swaps(machine: Machine, periods: [Period], refused: Int) -> Bool {
   now = machine.current else return true
   every other: Mix {
-    if machine.allows(now) and machine.is_made_up_by_swap(now, other) {
+    if machine.allows(now) and is_swap_to_minimums(machine, now, other) {
       refuses_at_least(machine, now, periods, refused)
         or refuses_at_least(machine, other, periods, refused)
     }

@@ -5,11 +5,45 @@ part swaps_lemmas
 import ./machine { Denomination, Fill, Machine, Mix, count_of, notes_of }
 import ./packing { Order, fits, has_order, notes_are_whole_bundles }
 
-// Every such swap of a valid mix that fits the machine and meets the minimums.
+// Whether `after` is valid and meets the minimums, by swapping some of the denomination at `given`
+// in `before` for the same money in the one at `gained`, which `before` is short of.
+spec fn is_swap_between(
+  machine: Machine,
+  before: [Fill],
+  after: [Fill],
+  given: Int,
+  gained: Int,
+) -> Bool {
+  from = machine.denominations.get(given) else return false
+  to = machine.denominations.get(gained) else return false
+  machine.allows(after)
+    and machine.meets_minimums(after)
+    and notes_of(before, to.note) < (to.at_least else 0)
+    and (notes_of(after, to.note) - notes_of(before, to.note)) * to.note
+      == (notes_of(before, from.note) - notes_of(after, from.note)) * from.note
+    and every kind, supplied in machine.denominations {
+      kind == given
+        or kind == gained
+        or notes_of(after, supplied.note) == notes_of(before, supplied.note)
+    }
+}
+
+// Whether one swap, of any note for the same money in another, turns the short mix `before` into a
+// valid mix `after` that meets the minimums.
+pub spec fn is_swap_to_minimums(machine: Machine, before: [Fill], after: [Fill]) -> Bool {
+  opaque
+  any given in 0..machine.denominations.size {
+    any gained in 0..machine.denominations.size {
+      is_swap_between(machine, before, after, given, gained)
+    }
+  }
+}
+
+// Every swap of a valid mix that fits the machine and meets the minimums.
 pub fn swaps_from(machine: Machine, mix: [Fill]) -> List<Order> {
   proved require machine.allows(mix)
   claim every other: Mix {
-    if machine.is_made_up_by_swap(mix, other) {
+    if is_swap_to_minimums(machine, mix, other) {
       any order in result { has_order(machine, other, order) }
     }
   }
@@ -22,7 +56,7 @@ pub fn swaps_from(machine: Machine, mix: [Fill]) -> List<Order> {
   for given in 0..machine.denominations.size {
     invariant every other: Mix {
       every earlier in 0..given {
-        if machine.is_swap(mix, other, earlier, gained) {
+        if is_swap_between(machine, mix, other, earlier, gained) {
           any order in orders { has_order(machine, other, order) }
         }
       }
@@ -38,7 +72,7 @@ pub fn swaps_from(machine: Machine, mix: [Fill]) -> List<Order> {
 fn swaps_between(machine: Machine, mix: [Fill], given: Size, gained: Size) -> List<Order> {
   proved require machine.allows(mix)
   claim every other: Mix {
-    if machine.is_swap(mix, other, given, gained) {
+    if is_swap_between(machine, mix, other, given, gained) {
       any order in result { has_order(machine, other, order) }
     }
   }
@@ -47,9 +81,11 @@ fn swaps_between(machine: Machine, mix: [Fill], given: Size, gained: Size) -> Li
   to = machine.denominations[gained]
   held = machine.denominations.map(supplied => count_of(mix, supplied.note) / supplied.bundle)
   prove every other: Mix {
-    if machine.is_swap(mix, other, given, gained) { 0 <= bundles_of(other, from) < held[given] }
+    if is_swap_between(machine, mix, other, given, gained) {
+      0 <= bundles_of(other, from) < held[given]
+    }
   } by {
-    if machine.is_swap(mix, other, given, gained) {
+    if is_swap_between(machine, mix, other, given, gained) {
       swap_gives_bundles(machine, mix, other, given, gained)
     }
   }
@@ -57,7 +93,7 @@ fn swaps_between(machine: Machine, mix: [Fill], given: Size, gained: Size) -> Li
   var orders = List<Order>()
   for kept in reverse 0..held[given] {
     invariant every other: Mix {
-      if machine.is_swap(mix, other, given, gained) and bundles_of(other, from) >= kept {
+      if is_swap_between(machine, mix, other, given, gained) and bundles_of(other, from) >= kept {
         any order in orders { has_order(machine, other, order) }
       }
     }
@@ -67,11 +103,11 @@ fn swaps_between(machine: Machine, mix: [Fill], given: Size, gained: Size) -> Li
     bundles[given] = kept
     bundles[gained] += money / to.bundle_value()
     prove every other: Mix {
-      if machine.is_swap(mix, other, given, gained) and bundles_of(other, from) == kept {
+      if is_swap_between(machine, mix, other, given, gained) and bundles_of(other, from) == kept {
         money % to.bundle_value() == 0 and is_exactly(machine, other, bundles)
       }
     } by {
-      if machine.is_swap(mix, other, given, gained) {
+      if is_swap_between(machine, mix, other, given, gained) {
         swap_gives_bundles(machine, mix, other, given, gained)
       }
     }

@@ -19,7 +19,7 @@ proof fn swap_gives_bundles(
   given: Size,
   gained: Size,
 ) {
-  require machine.allows(mix), machine.is_swap(mix, other, given, gained)
+  require machine.allows(mix), is_swap_between(machine, mix, other, given, gained)
 
   spec from = machine.denominations[given]
   spec to = machine.denominations[gained]
