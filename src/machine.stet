@@ -150,6 +150,12 @@ pub fn Machine.fault(self, mix: [Fill]) -> Fault? {
   if total_value(mix) > @insured_limit { :over_insured_limit } else { none }
 }
 
+// What the machine is loaded with today, if that's known and valid.
+pub fn Machine.valid_current(self) -> Mix? {
+  current = try @current
+  if @fault(current) is none { current } else { none }
+}
+
 // The denominations that a mix has too few of, in order. That doesn't make it invalid.
 pub fn Machine.shortfalls(self, mix: [Fill]) -> List<Denomination> {
   claim result.is_empty() == @meets_minimums(mix)

@@ -26,11 +26,9 @@ pub fn starting_orders(machine: Machine) -> List<Order> {
   seeds.filter(seed => fits(machine, seed)).map(seed => scaled_up(machine, seed))
 }
 
-// What the machine is loaded with today, if that's known and valid. It's topped up to the minimums,
-// and is none if there's no room for that.
+// A valid current mix, topped up to the minimums. It's none if there's no room for that.
 pub fn current_order(machine: Machine) -> Order? {
-  current = try machine.current
-  if machine.fault(current) is not none { return none }
+  current = try machine.valid_current()
   order = machine.denominations.map(supplied => {
     Size(max(count_of(current, supplied.note) / supplied.bundle - supplied.fewest_bundles(), 0))
   })

@@ -1,6 +1,6 @@
 // Replays past withdrawals against a mix. Each refill swaps the cassettes for freshly packed ones.
 import ./history { Period, Withdrawal, counts_toward_idle }
-import ./machine { Fill, Machine }
+import ./machine { Fill, Machine, Mix }
 import ./payout { Pile, Rule, worth }
 import ./stock { Stock, is_load_of, piles_go_by_counts }
 
@@ -125,6 +125,18 @@ pub fn score(
   }
 
   total
+}
+
+// The mix with the better score. A tie goes to `kept`.
+pub fn better_of(
+  kept: Mix,
+  rival: Mix,
+  machine: Machine,
+  periods: [Period],
+  extras: [List<Withdrawal>],
+) -> Mix {
+  is_better = score(machine, rival, periods, extras).beats(score(machine, kept, periods, extras))
+  if is_better { rival } else { kept }
 }
 
 // A customer who is refused leaves, and doesn't try another amount. `on_refusal` gets their

@@ -1,15 +1,14 @@
 // Looks for the order with the best score. It tries them all if there are few enough. Otherwise it
 // starts from each set of denominations and from the current mix, and moves bundles for as long as
 // that helps.
-part search_spec
-
 import parallel
+import ./current_mix { kept_though_short, overlooks_no_swap }
 import ./history { Period, Withdrawal }
 import ./machine { Fill, Machine, Mix, notes_of }
 import ./moves
 import ./packing { Order, fits, has_order, one_order_has_the_same_notes, pack, smallest_order }
 import ./replay { Score, mix_refuses, refuses_at_least }
-import ./swaps { is_swap_to_minimums, swaps_from }
+import ./swaps { swaps_from }
 
 // Every order is tried if that means replaying no more than this many withdrawals, which takes a
 // second or two. It's a count and not a time, so that the same input always gives the same plan.
@@ -24,9 +23,21 @@ const start_count = 64
 const finalist_count = 8
 
 pub data Effort { mixes_tried: Size, is_exhaustive: Bool }
-pub data Outcome { order: Order, effort: Effort, tried: List<Order> }
+
+// `mix` is the best order once it's packed, and `refused` counts the past withdrawals that it
+// refuses.
+pub data Outcome { order: Order, mix: Mix, refused: Int, effort: Effort, tried: List<Order> }
 
 data Trial { order: Order, score: Score }
+
+// Whether this is how many past withdrawals an order refuses, however it's packed.
+spec fn order_refuses(machine: Machine, periods: [Period], order: [Size], refused: Int) -> Bool {
+  every mix: Mix {
+    if machine.allows(mix) and has_order(machine, mix, order) {
+      mix_refuses(machine, mix, periods, refused)
+    }
+  }
+}
 
 type Search {
   machine: read Machine,
@@ -42,12 +53,11 @@ pub fn best_order(
   periods: [Period],
   budget: Size = exhaustive_budget,
 ) -> Outcome {
+  claim machine.allows(result.mix) and machine.meets_minimums(result.mix)
+  claim mix_refuses(machine, result.mix, periods, result.refused)
+
   // However the rest of the search goes, it misses no swap that could replace a short current mix.
-  claim every mix: Mix {
-    if machine.allows(mix) and has_order(machine, mix, result.order) {
-      rivals_swaps(machine, mix, periods)
-    }
-  }
+  claim overlooks_no_swap(machine, periods, result.refused)
 
   var search = Search { machine, periods }
   cost = periods.sum(period => period.withdrawals.size) + cost_of_an_order
@@ -55,7 +65,7 @@ pub fn best_order(
   found = if all_orders is some(orders) { search.best_of(orders) } else { search.explore() }
   best = search.try_swaps(found)
   effort = Effort { mixes_tried: search.scores.size, is_exhaustive: all_orders is not none }
-  Outcome { order: best.order, effort, tried: search.scores.keys() }
+  best.outcome(machine, effort, tried: search.scores.keys())
 }
 
 // Searches again with these extra customers, given what `best_order` found without them. It tries
@@ -66,6 +76,8 @@ pub fn best_order_with_extras(
   extras: [List<Withdrawal>],
   without: Outcome,
 ) -> Outcome {
+  claim machine.allows(result.mix) and machine.meets_minimums(result.mix)
+
   var search = Search { machine, periods, extras }
   best = if without.effort.is_exhaustive {
     search.best_of(without.tried)
@@ -76,7 +88,19 @@ pub fn best_order_with_extras(
   }
 
   tried = Set.of(without.tried + search.scores.keys()).keys()
-  Outcome { order: best.order, effort: Effort { ..without.effort, mixes_tried: tried.size }, tried }
+  best.outcome(machine, Effort { ..without.effort, mixes_tried: tried.size }, tried)
+}
+
+fn Trial.outcome(self, machine: Machine, effort: Effort, take tried: List<Order>) -> Outcome {
+  Outcome { order: @order, mix: packed(machine, @order), refused: @score.refused, effort, tried }
+}
+
+fn packed(machine: Machine, order: Order) -> Mix {
+  claim machine.allows(result)
+    and machine.meets_minimums(result)
+    and has_order(machine, result, order)
+
+  pack(machine, order) else panic("only orders that fit are tried")
 }
 
 // Counts like an odometer. Once an order doesn't fit, no larger one does, so that wheel rolls over.
@@ -115,18 +139,13 @@ fn Search.explore(edit self) -> Trial {
   @best_of(polished)
 }
 
-// A current mix that falls short is kept if what was found refuses more. Before that happens, this
-// tries every swap that would meet the minimums.
+// If a short current mix would be kept over `found`, tries every swap that would meet the minimums.
 fn Search.try_swaps(edit self, found: Trial) -> Trial {
   proved require order_refuses(@machine, @periods, found.order, found.score.refused)
   claim order_refuses(@machine, @periods, result.order, result.score.refused)
-  claim is_no_worse_than_swaps(@machine, @periods, result.score.refused)
+  claim overlooks_no_swap(@machine, @periods, result.score.refused)
 
-  current = @machine.current else return found
-  if @machine.fault(current) is not none or @machine.shortfalls(current).is_empty() { return found }
-  refused_now = replay.score(@machine, current, @periods).refused
-  if found.score.refused <= refused_now { return found }
-
+  current = kept_though_short(@machine, @periods, found.score.refused) else return found
   best = @best_of([copy found.order] + swaps_from(@machine, current))
   if best.score.beats(found.score) { @polish(best) } else { found }
 }
@@ -205,7 +224,7 @@ fn replay_order(
 ) -> Score {
   claim order_refuses(machine, periods, order, result.refused)
 
-  mix = pack(machine, order) else panic("only orders that fit are tried")
+  mix = packed(machine, order)
   prove every other: Mix {
     if machine.allows(other) and has_order(machine, other, order) {
       every note: Int { notes_of(other, note) == notes_of(mix, note) }
