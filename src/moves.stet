@@ -1,6 +1,6 @@
 // The orders that a local search starts from and moves to. All of them fit the machine.
-import ./machine { Machine, count_of }
-import ./packing { Order, fits, smallest_order }
+import ./machine { Machine }
+import ./packing { Order, beyond_minimums, fits, smallest_order }
 
 // A favored note starts with this many bundles for each one of the others.
 const favored_share = 6
@@ -29,10 +29,7 @@ pub fn starting_orders(machine: Machine) -> List<Order> {
 // A valid current mix, topped up to the minimums. It's none if there's no room for that.
 pub fn current_order(machine: Machine) -> Order? {
   current = try machine.valid_current()
-  order = machine.denominations.map(supplied => {
-    Size(max(count_of(current, supplied.note) / supplied.bundle - supplied.fewest_bundles(), 0))
-  })
-
+  order = beyond_minimums(machine, current).map(bundles => Size(max(bundles, 0)))
   if fits(machine, order) { order } else { none }
 }
 

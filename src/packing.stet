@@ -3,21 +3,14 @@
 part packing_lemmas
 
 import ./cash { PositiveCount }
-import ./machine { Denomination, Fill, Machine, Mix, notes_of, total_value }
+import ./machine { Denomination, Fill, Machine, Mix, count_of, notes_of, total_value }
 
 // The number of bundles of each of a machine's denominations, beyond the fewest that meet its
-// minimum. So no order falls short.
+// minimum. So no order falls short. Every other module counts bundles this way.
 pub type Order = List<Size>
 
-// Whether these cassettes hold just this many bundles of every denomination.
-spec fn has_bundles(machine: Machine, fills: [Fill], bundles: [Size]) -> Bool {
-  bundles.size == machine.denominations.size and every kind, supplied in machine.denominations {
-    notes_of(fills, supplied.note) == bundles[kind] * supplied.bundle
-  }
-}
-
-// Whether they hold just the bundles that the minimums take, and those that were ordered.
-pub spec fn has_order(machine: Machine, fills: [Fill], order: [Size]) -> Bool {
+// Whether these cassettes hold just the bundles that the minimums take, and the order's.
+pub spec fn has_order(machine: Machine, fills: [Fill], order: [Int]) -> Bool {
   order.size == machine.denominations.size and every kind, supplied in machine.denominations {
     notes_of(fills, supplied.note) == (supplied.fewest_bundles() + order[kind]) * supplied.bundle
   }
@@ -32,6 +25,13 @@ spec fn covers_order(machine: Machine, fills: [Fill], order: [Size]) -> Bool {
 
 // The order with nothing beyond the minimums.
 pub fn smallest_order(machine: Machine) -> Order { List.filled(machine.denominations.size, 0) }
+
+// Counts a mix's whole bundles as an order does, but goes below 0 for a note that it's short of.
+pub fn beyond_minimums(machine: Machine, mix: [Fill]) -> List<Int> {
+  machine.denominations.map(
+    supplied => count_of(mix, supplied.note) / supplied.bundle - supplied.fewest_bundles()
+  )
+}
 
 pub fn can_meet_minimums(machine: Machine) -> Bool {
   // Minimums are called impossible just when no valid mix meets them.
@@ -64,9 +64,7 @@ pub fn pack(machine: Machine, order: Order) -> Mix? {
     if machine.allows(other) and covers_order(machine, other, order) { result is not none }
   }
 
-  var left = copy order
-  for kind, supplied in machine.denominations { left[kind] += supplied.fewest_bundles() }
-
+  var left = Unpacked(machine, order)
   var mix =
     List.filled(machine.capacities.size, Fill { note: machine.denominations[0].note, count: 0 })
   if not fill_from(machine, 0, edit left, edit mix) { return none }
@@ -83,20 +81,39 @@ pub fn pack(machine: Machine, order: Order) -> Mix? {
 
 pub fn fits(machine: Machine, order: Order) -> Bool { pack(machine, order) is not none }
 
+// The bundles of each denomination that have no cassette yet. These include the minimums.
+data Unpacked { bundles: List<Size> }
+
+fn Unpacked.new(machine: Machine, order: Order) -> Unpacked {
+  var bundles = copy order
+  for kind, supplied in machine.denominations { bundles[kind] += supplied.fewest_bundles() }
+  Unpacked { bundles }
+}
+
+// Whether these cassettes hold just the bundles in `left`.
+spec fn has_bundles(machine: Machine, fills: [Fill], left: Unpacked) -> Bool {
+  left.bundles.size == machine.denominations.size
+    and every kind, supplied in machine.denominations {
+      notes_of(fills, supplied.note) == left.bundles[kind] * supplied.bundle
+    }
+}
+
 // Tries each note in this cassette, with as many bundles as fit, and the rest in the later ones.
-fn fill_from(machine: Machine, cassette: Size, edit left: [Size], edit mix: [Fill]) -> Bool {
-  proved require machine.holds(mix), cassette <= mix.size, left.size == machine.denominations.size
+fn fill_from(machine: Machine, cassette: Size, edit left: Unpacked, edit mix: [Fill]) -> Bool {
+  proved require machine.holds(mix),
+    cassette <= mix.size,
+    left.bundles.size == machine.denominations.size
   claim machine.holds(mix), mix[..cassette] == (old mix)[..cassette]
   claim if result { has_bundles(machine, mix[cassette..], old left) } else { left == old left }
   claim every other: Mix {
     if has_room(machine, machine.capacities[cassette..], other, old left) { result }
   }
 
-  if cassette == mix.size { return left.all(bundles => bundles == 0) }
+  if cassette == mix.size { return left.bundles.all(bundles => bundles == 0) }
   if needs_more_than(machine, machine.capacities[cassette..], left) { return false }
 
   first = first_choice(machine, cassette)
-  for turn in 0..left.size {
+  for turn in 0..left.bundles.size {
     invariant left == old left, mix[..cassette] == (old mix)[..cassette]
     invariant every other: Mix {
       if has_room(machine, machine.capacities[cassette..], other, left) {
@@ -104,14 +121,14 @@ fn fill_from(machine: Machine, cassette: Size, edit left: [Size], edit mix: [Fil
       }
     }
 
-    kind = (first + turn) % left.size
+    kind = (first + turn) % left.bundles.size
     supplied = machine.denominations[kind]
-    bundles = min(left[kind], machine.capacities[cassette] / supplied.bundle)
+    bundles = min(left.bundles[kind], machine.capacities[cassette] / supplied.bundle)
 
     // Only the first choice may leave the cassette empty, so that's tried at most once.
     if bundles == 0 and turn > 0 { continue }
     mix[cassette] = Fill { note: supplied.note, count: bundles * supplied.bundle }
-    left[kind] -= bundles
+    left.bundles[kind] -= bundles
     prove every other: Mix {
       if has_room(machine, machine.capacities[cassette..], other, old left)
           and turn == winning_turn(machine, other[0], old left, first) {
@@ -122,7 +139,7 @@ fn fill_from(machine: Machine, cassette: Size, edit left: [Size], edit mix: [Fil
     }
 
     if fill_from(machine, cassette + 1, edit left, edit mix) { return true }
-    left[kind] += bundles
+    left.bundles[kind] += bundles
   }
 
   false
@@ -135,14 +152,14 @@ fn first_choice(machine: Machine, cassette: Size) -> Size {
 }
 
 // Whether these cassettes would be too few even if they were all as large as the largest.
-fn needs_more_than(machine: Machine, capacities: [PositiveCount], left: [Size]) -> Bool {
+fn needs_more_than(machine: Machine, capacities: [PositiveCount], left: Unpacked) -> Bool {
   claim every other: Mix {
     if has_room(machine, capacities, other, left) { not result }
   }
 
   largest = capacities.max() else panic("there's a cassette left")
   var needed = 0
-  for kind, bundles in left {
+  for kind, bundles in left.bundles {
     invariant every other: Mix {
       if has_room(machine, capacities, other, left) {
         needed <= cassettes_with(other, machine.denominations[..kind])

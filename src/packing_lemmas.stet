@@ -6,15 +6,15 @@ spec fn has_room(
   machine: Machine,
   capacities: [PositiveCount],
   fills: [Fill],
-  left: [Size],
+  left: Unpacked,
 ) -> Bool {
   fills.size == capacities.size
-    and left.size == machine.denominations.size
+    and left.bundles.size == machine.denominations.size
     and (every i in 0..fills.size {
       fills[i].count <= capacities[i] and machine.is_whole_bundles(fills[i])
     })
     and every kind, supplied in machine.denominations {
-      left[kind] * supplied.bundle <= notes_of(fills, supplied.note)
+      left.bundles[kind] * supplied.bundle <= notes_of(fills, supplied.note)
     }
 }
 
@@ -96,40 +96,40 @@ proof fn kind_has_its_cassettes(
   machine: Machine,
   capacities: [PositiveCount],
   fills: [Fill],
-  left: [Size],
+  left: Unpacked,
   kind: Size,
   largest: Size,
 ) {
-  require has_room(machine, capacities, fills, left), kind < left.size
+  require has_room(machine, capacities, fills, left), kind < left.bundles.size
   require every capacity in capacities { capacity <= largest }
-  claim is_enough(fills, machine.denominations, kind, left[kind], largest)
+  claim is_enough(fills, machine.denominations, kind, left.bundles[kind], largest)
 
   cassettes_limit_notes(fills, machine.denominations[kind], largest)
   one_more_kind(fills, machine.denominations, kind)
 }
 
 // Which of the denominations this fill is, if any of that one are still to be packed.
-spec fn wanted_kind(machine: Machine, fill: Fill, left: [Size]) -> Int? {
+spec fn wanted_kind(machine: Machine, fill: Fill, left: Unpacked) -> Int? {
   claim if result is some(kind) and machine.is_whole_bundles(fill) {
     0 <= kind < machine.denominations.size and fill.count >= machine.denominations[kind].bundle
   }
 
   kind = try machine.denominations.find_where(supplied => supplied.note == fill.note)
-  if fill.count > 0 and (left.get(kind) else 0) > 0 { kind } else { none }
+  if fill.count > 0 and (left.bundles.get(kind) else 0) > 0 { kind } else { none }
 }
 
 // The turn on which `fill_from` tries this fill's note. If that isn't wanted, any turn will do.
-spec fn winning_turn(machine: Machine, fill: Fill, left: [Size], first: Size) -> Int {
-  require first < left.size, left.size == machine.denominations.size
-  claim 0 <= result < left.size
+spec fn winning_turn(machine: Machine, fill: Fill, left: Unpacked, first: Size) -> Int {
+  require first < left.bundles.size, left.bundles.size == machine.denominations.size
+  claim 0 <= result < left.bundles.size
   claim if wanted_kind(machine, fill, left) is some(kind) {
-    (first + result) % left.size == kind
+    (first + result) % left.bundles.size == kind
   } else {
     result == 0
   }
 
   kind = wanted_kind(machine, fill, left) else return 0
-  if kind >= first { kind - first } else { kind + left.size - first }
+  if kind >= first { kind - first } else { kind + left.bundles.size - first }
 }
 
 // Once the first cassette has all that fits of its note, the later ones have room for the rest.
@@ -137,20 +137,22 @@ proof fn rest_has_room(
   machine: Machine,
   capacities: [PositiveCount],
   fills: [Fill],
-  before: [Size],
-  after: [Size],
+  before: Unpacked,
+  after: Unpacked,
   kind: Size,
 ) {
-  require has_room(machine, capacities, fills, before), fills.size > 0, kind < before.size
+  require has_room(machine, capacities, fills, before), fills.size > 0, kind < before.bundles.size
   require (wanted_kind(machine, fills[0], before) else kind) == kind
-  require after.size == before.size, every i in 0..after.size { after[i] <= before[i] }
-  require after[kind] == max(before[kind] - capacities[0] / machine.denominations[kind].bundle, 0)
+  require after.bundles.size == before.bundles.size,
+    every i in 0..after.bundles.size { after.bundles[i] <= before.bundles[i] }
+  require after.bundles[kind]
+    == max(before.bundles[kind] - capacities[0] / machine.denominations[kind].bundle, 0)
   claim has_room(machine, capacities[1..], fills[1..], after)
 
   prove every i, supplied in machine.denominations {
-    after[i] * supplied.bundle <= notes_of(fills[1..], supplied.note)
+    after.bundles[i] * supplied.bundle <= notes_of(fills[1..], supplied.note)
   } by {
-    rest_has_note(fills, supplied, capacities[0], before[i], after[i])
+    rest_has_note(fills, supplied, capacities[0], before.bundles[i], after.bundles[i])
   }
 }
 

@@ -3,7 +3,7 @@
 part swaps_lemmas
 
 import ./machine { Denomination, Fill, Machine, Mix, count_of, notes_of }
-import ./packing { Order, fits, has_order, notes_are_whole_bundles }
+import ./packing { Order, beyond_minimums, fits, has_order, notes_are_whole_bundles }
 
 // Whether `after` is valid and meets the minimums, by swapping some of the denomination at `given`
 // in `before` for the same money in the one at `gained`, which `before` is short of.
@@ -79,10 +79,10 @@ fn swaps_between(machine: Machine, mix: [Fill], given: Size, gained: Size) -> Li
 
   from = machine.denominations[given]
   to = machine.denominations[gained]
-  held = machine.denominations.map(supplied => count_of(mix, supplied.note) / supplied.bundle)
+  before = beyond_minimums(machine, mix)
   prove every other: Mix {
     if is_swap_between(machine, mix, other, given, gained) {
-      0 <= bundles_of(other, from) < held[given]
+      0 <= spare_bundles(other, from) < before[given]
     }
   } by {
     if is_swap_between(machine, mix, other, given, gained) {
@@ -91,47 +91,51 @@ fn swaps_between(machine: Machine, mix: [Fill], given: Size, gained: Size) -> Li
   }
 
   var orders = List<Order>()
-  for kept in reverse 0..held[given] {
+  for kept in reverse 0..before[given] {
     invariant every other: Mix {
-      if is_swap_between(machine, mix, other, given, gained) and bundles_of(other, from) >= kept {
+      if is_swap_between(machine, mix, other, given, gained)
+          and spare_bundles(other, from) >= kept {
         any order in orders { has_order(machine, other, order) }
       }
     }
 
-    money = (held[given] - kept) * from.bundle_value()
-    var bundles = copy held
-    bundles[given] = kept
-    bundles[gained] += money / to.bundle_value()
+    money = (before[given] - kept) * from.bundle_value()
+    var after = copy before
+    after[given] = kept
+    after[gained] += money / to.bundle_value()
     prove every other: Mix {
-      if is_swap_between(machine, mix, other, given, gained) and bundles_of(other, from) == kept {
-        money % to.bundle_value() == 0 and is_exactly(machine, other, bundles)
+      if is_swap_between(machine, mix, other, given, gained)
+          and spare_bundles(other, from) == kept {
+        money % to.bundle_value() == 0 and has_order(machine, other, after)
       }
     } by {
-      if is_swap_between(machine, mix, other, given, gained) {
+      if is_swap_between(machine, mix, other, given, gained)
+          and spare_bundles(other, from) == kept {
         swap_gives_bundles(machine, mix, other, given, gained)
+        prove every kind, supplied in machine.denominations {
+          after[kind] == spare_bundles(other, supplied)
+        }
       }
     }
 
     if money % to.bundle_value() != 0 { continue }
-    if order_of(machine, bundles) is some(order) { orders.push(order) }
+    if fitting_order(machine, after) is some(order) { orders.push(order) }
   }
 
   orders
 }
 
-// The order for just these bundles of each note, if they meet the minimums and fit.
-fn order_of(machine: Machine, bundles: [Int]) -> Order? {
+// Returns none if these bundles fall short of a minimum, or don't fit.
+fn fitting_order(machine: Machine, bundles: [Int]) -> Order? {
   claim every other: Mix {
     if machine.allows(other)
         and machine.meets_minimums(other)
-        and is_exactly(machine, other, bundles) {
+        and has_order(machine, other, bundles) {
       result is some(order) and has_order(machine, other, order)
     }
   }
 
-  kinds = machine.denominations
-  extra = List.filled_by(bundles.size, kind => bundles[kind] - kinds[kind].fewest_bundles())
-  if extra.any(count => count < 0) { return none }
-  order = extra.map(count => Size(count))
+  if bundles.any(count => count < 0) { return none }
+  order = bundles.map(count => Size(count))
   if fits(machine, order) { order } else { none }
 }

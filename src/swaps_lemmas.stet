@@ -5,11 +5,9 @@ spec fn bundles_of(mix: [Fill], supplied: Denomination) -> Int {
   notes_of(mix, supplied.note) / supplied.bundle
 }
 
-// Whether a mix has just these bundles of each denomination.
-spec fn is_exactly(machine: Machine, mix: [Fill], bundles: [Int]) -> Bool {
-  bundles.size == machine.denominations.size and every kind, supplied in machine.denominations {
-    notes_of(mix, supplied.note) == bundles[kind] * supplied.bundle
-  }
+// One of the numbers in `beyond_minimums`.
+spec fn spare_bundles(mix: [Fill], supplied: Denomination) -> Int {
+  bundles_of(mix, supplied) - supplied.fewest_bundles()
 }
 
 proof fn swap_gives_bundles(
@@ -25,10 +23,11 @@ proof fn swap_gives_bundles(
   spec to = machine.denominations[gained]
   spec money = (bundles_of(mix, from) - bundles_of(other, from)) * (from.note * from.bundle)
   claim every supplied in machine.denominations {
-    notes_of(other, supplied.note) == bundles_of(other, supplied) * supplied.bundle
+    notes_of(other, supplied.note)
+      == (supplied.fewest_bundles() + spare_bundles(other, supplied)) * supplied.bundle
   }
 
-  claim given != gained and 0 <= bundles_of(other, from) < bundles_of(mix, from)
+  claim given != gained and from.fewest_bundles() <= bundles_of(other, from) < bundles_of(mix, from)
   claim money % (to.note * to.bundle) == 0
   claim bundles_of(other, to) == bundles_of(mix, to) + money / (to.note * to.bundle)
 
