@@ -12,13 +12,6 @@ pub type Stock {
 // Cassettes with the same note make one pile, since a machine moves on when one is empty.
 pub fn Stock.new(mix: [Fill]) -> Stock {
   // The machine starts with the notes that were packed, and no others.
-  claim every note: Int {
-    result.piles.sum(pile => if pile.note == note { pile.count } else { 0 })
-      == mix.sum(fill => if fill.note == note { fill.count } else { 0 })
-  }
-
-  // Each note has one pile, and the largest comes first.
-  claim every i in 1..result.piles.size { result.piles[i - 1].note > result.piles[i].note }
   claim is_load_of(result.piles, mix)
 
   var piles = List<Pile>()
