@@ -1,7 +1,7 @@
 // When a machine's current mix is kept, and when it gives way to one that the search found.
-import ./history { Period, Withdrawal }
-import ./machine { Machine, Mix }
-import ./replay { better_of, refusal_count, refuses_at_least, score }
+import ./history { Period }
+import ./machine { Fill, Machine, Mix }
+import ./replay { Extras, better_of, mix_refuses, refusal_count, refuses_at_least, score }
 import ./stock { Stock }
 import ./swaps { is_swap_to_minimums }
 
@@ -11,8 +11,18 @@ pub fn keep_or_replace(
   found: Mix,
   machine: Machine,
   periods: [Period],
-  extras: [List<Withdrawal>] = [],
+  extras: Extras? = none,
 ) -> Mix {
+  claim result == found or (machine.current == result and machine.allows(result))
+
+  // Neither choice costs a past customer.
+  claim refusal_count(Stock(result).piles, machine.payout, periods)
+    <= refusal_count(Stock(found).piles, machine.payout, periods)
+  claim if machine.current is some(now) and machine.allows(now) {
+    refusal_count(Stock(result).piles, machine.payout, periods)
+      <= refusal_count(Stock(now).piles, machine.payout, periods)
+  }
+
   // A current mix that falls short is only kept if what was found refuses more past customers.
   claim if result != found and not machine.meets_minimums(result) {
     refusal_count(Stock(result).piles, machine.payout, periods)
@@ -24,11 +34,7 @@ pub fn keep_or_replace(
     if Stock(other) returns swapped {
       if result != found
           and not machine.meets_minimums(result)
-          and overlooks_no_swap(
-            machine,
-            periods,
-            refusal_count(Stock(found).piles, machine.payout, periods),
-          )
+          and overlooks_no_swap(machine, periods, found)
           and is_swap_to_minimums(machine, result, other) {
         refusal_count(swapped.piles, machine.payout, periods)
           > refusal_count(Stock(result).piles, machine.payout, periods)
@@ -53,14 +59,48 @@ pub fn kept_though_short(machine: Machine, periods: [Period], found_refuses: Int
   if score(machine, current, periods).refused < found_refuses { current } else { none }
 }
 
-// Whether a search may stop at a mix that refuses this many past withdrawals. Either that's few
-// enough to replace a short current mix, or no swap of the current mix refuses fewer.
-pub spec fn overlooks_no_swap(machine: Machine, periods: [Period], found_refuses: Int) -> Bool {
+// Whether a search may stop at `found`, without passing over a swap that would have to replace a
+// short current mix.
+pub spec fn overlooks_no_swap(machine: Machine, periods: [Period], found: [Fill]) -> Bool {
+  opaque
+  any refused: Int {
+    mix_refuses(machine, found, periods, refused)
+      and current_or_swaps_refuse_at_least(machine, periods, refused)
+  }
+}
+
+// Whether a valid current mix refuses at least this many past withdrawals, or else each of its
+// swaps does.
+pub spec fn current_or_swaps_refuse_at_least(
+  machine: Machine,
+  periods: [Period],
+  count: Int,
+) -> Bool {
   now = machine.current else return true
   every other: Mix {
     if machine.allows(now) and is_swap_to_minimums(machine, now, other) {
-      refuses_at_least(machine, now, periods, found_refuses)
-        or refuses_at_least(machine, other, periods, found_refuses)
+      refuses_at_least(machine, now, periods, count)
+        or refuses_at_least(machine, other, periods, count)
+    }
+  }
+}
+
+pub proof fn margin_changes_no_swap(
+  machine: Machine,
+  plain: Machine,
+  periods: [Period],
+  found: Mix,
+) {
+  require plain == Machine { ..machine, margin: none }, overlooks_no_swap(plain, periods, found)
+  claim overlooks_no_swap(machine, periods, found)
+
+  prove every count: Int {
+    mix_refuses(machine, found, periods, count) == mix_refuses(plain, found, periods, count)
+  }
+
+  prove every count: Int {
+    if current_or_swaps_refuse_at_least(plain, periods, count) {
+      current_or_swaps_refuse_at_least(machine, periods, count)
     }
   }
 }

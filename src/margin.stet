@@ -4,16 +4,11 @@ import ./cash { Amount }
 import ./history { Period, Withdrawal }
 import ./machine { Fill, Machine, Margin }
 import ./payout { Pile, Rule }
-import ./replay { left_after, refusals, score, serve, serve_until_refusal }
+import ./replay { Extras, left_after, refusals, score, serve, serve_until_refusal }
 import ./stock { Stock }
 
-// Returns a list for each period, of those who come after its last customer.
-pub fn extra_customers(
-  machine: Machine,
-  periods: [Period],
-  margin: Margin,
-) -> List<List<Withdrawal>> {
-  first_share(repeat_customers(machine, periods), margin)
+pub fn extra_customers(machine: Machine, periods: [Period], margin: Margin) -> Extras {
+  Extras { margin, by_period: first_share(repeat_customers(machine, periods), margin) }
 }
 
 // The largest margin at which this mix refuses no extra customer.

@@ -2,7 +2,7 @@ import ./model { model_extras, model_extras_refused, model_periods, model_room }
 import ./samples { Day, MachineSample, Visits, mix_of, periods_of, small_machine }
 
 fn extra_amounts(machine: Machine, amounts: [List<Int>], margin: Margin) -> List<List<Int>> {
-  extra_customers(machine, periods_of(amounts), margin)
+  extra_customers(machine, periods_of(amounts), margin).by_period
     .map(extras => extras.map(extra => Int(extra.amount)))
 }
 
@@ -27,7 +27,7 @@ test "an amount is left out only if no combination of the listed notes makes it"
 }
 
 test "extra customers come on the last customer's day, even if that one is left out" {
-  expect extra_customers(small_machine([10]), periods_of([[20, 50, 25]]), 50)
+  expect extra_customers(small_machine([10]), periods_of([[20, 50, 25]]), 50).by_period
     == [[Withdrawal { day: 3, amount: 20 }]]
 }
 
@@ -40,7 +40,7 @@ test "the extra customers are the model's" (
   machine = sample.machine()
   periods = model_periods(visits, machine.refill_days, refill_day)
   expect extra_customers(machine, periods, margin)
-    == periods.map(period => model_extras(machine, period, margin))
+    == Extras { margin, by_period: periods.map(period => model_extras(machine, period, margin)) }
 }
 
 test "the tightest period sets the room, which is rounded down" {

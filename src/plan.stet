@@ -1,24 +1,25 @@
 // Puts together the proposal for a machine. The promises about it are proved here, and only the one
 // about swaps depends on how well the search does.
-import ./current_mix { keep_or_replace, overlooks_no_swap }
-import ./history { Period, Withdrawal, counts_toward_idle }
+import ./current_mix { keep_or_replace, margin_changes_no_swap, overlooks_no_swap }
+import ./history { Period, counts_toward_idle }
 import ./machine { Machine, Mix }
 import ./margin { extra_customers }
 import ./payout { Pile, Rule }
-import ./replay { better_of, extra_refusal_count, idle_cash, mix_refuses, refusal_count }
+import ./replay { Extras, better_of, extra_refusal_count, idle_cash, refusal_count }
 import ./search
 import ./stock { Stock }
 import ./swaps { is_swap_to_minimums }
 
-// `without_margin` is the mix that would be proposed if the machine had no margin.
-pub data Proposal { mix: Mix, without_margin: Mix, effort: search.Effort }
+// `extras` is the margin that was planned for, if any, and `without_margin` is the mix that would
+// be proposed if there were none.
+pub data Proposal { mix: Mix, extras: Extras?, without_margin: Mix, effort: search.Effort }
 
 spec fn serves_better(
   load: [Pile],
   other: [Pile],
   rule: Rule,
   periods: [Period],
-  extras: [List<Withdrawal>],
+  extras: Extras?,
   counted: [Bool],
 ) -> Bool {
   spared = refusal_count(other, rule, periods) - refusal_count(load, rule, periods)
@@ -51,6 +52,13 @@ pub fn propose(machine: Machine, periods: [Period]) -> Proposal {
     }
   }
 
+  // It plans for the machine's own margin, and no other.
+  claim if machine.margin is some(percent) {
+    result.extras == extra_customers(machine, periods, percent)
+  } else {
+    result.extras is none
+  }
+
   // A margin never costs a past customer.
   claim refusal_count(Stock(result.mix).piles, machine.payout, periods)
     <= refusal_count(Stock(result.without_margin).piles, machine.payout, periods)
@@ -67,7 +75,7 @@ pub fn propose(machine: Machine, periods: [Period]) -> Proposal {
       Stock(now).piles,
       machine.payout,
       periods,
-      if machine.margin is some(percent) { extra_customers(machine, periods, percent) } else { [] },
+      result.extras,
       counts_toward_idle(periods, machine.refill_days),
     )
   }
@@ -75,16 +83,16 @@ pub fn propose(machine: Machine, periods: [Period]) -> Proposal {
   first = search_without_margin(machine, periods)
   without_margin = keep_or_replace(first.mix, machine, periods)
   margin = machine.margin
-    else return Proposal { mix: without_margin, without_margin, effort: first.effort }
+    else return Proposal { mix: without_margin, extras: none, without_margin, effort: first.effort }
 
   extras = extra_customers(machine, periods, margin)
   second = search.best_order_with_extras(machine, periods, extras, first)
   found = better_of(first.mix, second.mix, machine, periods, extras)
-  Proposal {
-    mix: keep_or_replace(found, machine, periods, extras),
-    without_margin,
-    effort: second.effort,
-  }
+  mix = keep_or_replace(found, machine, periods, extras)
+
+  // A short mix that's kept now was kept without the margin too, where its swaps were tried.
+  prove machine.meets_minimums(mix) or mix == without_margin
+  Proposal { mix, extras, without_margin, effort: second.effort }
 }
 
 // What a proposal gives as the mix without a margin is just what a run without one proposes.
@@ -99,8 +107,10 @@ pub proof fn mix_without_margin_is_the_plain_one(machine: Machine, periods: [Per
 // Searches just as it would if the machine had no margin.
 fn search_without_margin(machine: Machine, periods: [Period]) -> search.Outcome {
   claim machine.allows(result.mix) and machine.meets_minimums(result.mix)
-  claim mix_refuses(machine, result.mix, periods, result.refused)
-  claim overlooks_no_swap(machine, periods, result.refused)
+  claim overlooks_no_swap(machine, periods, result.mix)
 
-  search.best_order(Machine { ..machine, margin: none }, periods)
+  plain = Machine { ..machine, margin: none }
+  outcome = search.best_order(plain, periods)
+  proof margin_changes_no_swap(machine, plain, periods, outcome.mix)
+  outcome
 }

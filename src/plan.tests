@@ -162,7 +162,9 @@ test "a margin costs no past customer, and a margin of 0 changes nothing" (
   padded = propose(Machine { ..machine, margin }, periods)
   expect padded.without_margin == plain.mix and padded.effort == plain.effort
   expect model_score(machine, padded.mix, periods).0 <= model_score(machine, plain.mix, periods).0
-  expect propose(Machine { ..machine, margin: 0 }, periods) == plain
+
+  nobody = Extras { margin: 0, by_period: List.filled(periods.size, []) }
+  expect propose(Machine { ..machine, margin: 0 }, periods) == Proposal { ..plain, extras: nobody }
 }
 
 test "the best mix that meets the minimums is proposed, unless the current one refuses fewer" (

@@ -1,8 +1,12 @@
 // Replays past withdrawals against a mix. Each refill swaps the cassettes for freshly packed ones.
 import ./history { Period, Withdrawal, counts_toward_idle }
-import ./machine { Fill, Machine, Mix }
+import ./machine { Fill, Machine, Margin, Mix }
 import ./payout { Pile, Rule, worth }
 import ./stock { Stock, is_load_of, piles_go_by_counts }
+
+// A safety margin, with the extra customers that it adds after each period's last one. With no
+// margin, there's no `Extras`.
+pub data Extras { margin: Margin, by_period: List<List<Withdrawal>> }
 
 // `refused` counts past withdrawals, and `idle` is the cash that they leave at the end of each
 // period that counts toward it, added up.
@@ -52,11 +56,11 @@ pub spec fn extra_refusal_count(
   load: [Pile],
   rule: Rule,
   periods: [Period],
-  extras: [List<Withdrawal>],
+  extras: Extras?,
 ) -> Int {
   range_list(0, periods.size).sum(i => {
-    if i < extras.size {
-      refusals(left_after(load, rule, periods[i].withdrawals), rule, extras[i]).size
+    if extras is some(added) and i < added.by_period.size {
+      refusals(left_after(load, rule, periods[i].withdrawals), rule, added.by_period[i]).size
     } else {
       0
     }
@@ -83,13 +87,7 @@ pub proof fn cash_is_accounted_for(load: [Pile], rule: Rule, withdrawals: [Withd
   }
 }
 
-// `extras` has each period's extra customers, and is empty if there's no margin.
-pub fn score(
-  machine: Machine,
-  mix: [Fill],
-  periods: [Period],
-  extras: [List<Withdrawal>] = [],
-) -> Score {
+pub fn score(machine: Machine, mix: [Fill], periods: [Period], extras: Extras? = none) -> Score {
   claim result.refused == refusal_count(Stock(mix).piles, machine.payout, periods)
   claim is_load_of(Stock(mix).piles, mix) and mix_refuses(machine, mix, periods, result.refused)
   claim result.extras_refused
@@ -119,8 +117,8 @@ pub fn score(
     var stock = copy full
     total.refused += serve(edit stock, machine.payout, period.withdrawals, (_, _) => {})
     if counted[at] { total.idle += stock.value() }
-    if extras.get(at) is some(customers) {
-      total.extras_refused += serve(edit stock, machine.payout, customers, (_, _) => {})
+    if extras is some(added) {
+      total.extras_refused += serve(edit stock, machine.payout, added.by_period[at], (_, _) => {})
     }
   }
 
@@ -133,8 +131,12 @@ pub fn better_of(
   rival: Mix,
   machine: Machine,
   periods: [Period],
-  extras: [List<Withdrawal>],
+  extras: Extras?,
 ) -> Mix {
+  claim result == kept or result == rival
+  claim refusal_count(Stock(result).piles, machine.payout, periods)
+    <= refusal_count(Stock(kept).piles, machine.payout, periods)
+
   is_better = score(machine, rival, periods, extras).beats(score(machine, kept, periods, extras))
   if is_better { rival } else { kept }
 }

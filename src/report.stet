@@ -1,20 +1,15 @@
 // The report that the planner reads about one machine.
 import unicode
-import ./history { History, Withdrawal, counts_toward_idle, whole_count }
+import ./history { History, counts_toward_idle, whole_count }
 import ./machine { Fault, Fill, Machine, Mix, total_value }
-import ./margin { extra_customers, room }
+import ./margin { room }
 import ./plan { Proposal }
-import ./replay
+import ./replay { Extras }
 import ./weak_spots { WeakSpot }
 
 // Each table of failing amounts has at most `max_amounts` rows.
 pub fn describe(machine: Machine, past: History, proposal: Proposal, max_amounts: Size) -> Text {
-  extras = if machine.margin is some(margin) {
-    extra_customers(machine, past.periods, margin)
-  } else {
-    []
-  }
-
+  extras = proposal.extras
   var sections: List<Text> = [
     heading(machine, past, extras),
     comparison(machine, past, extras, proposal.mix),
@@ -31,7 +26,7 @@ pub fn describe(machine: Machine, past: History, proposal: Proposal, max_amounts
   sections.join("\n")
 }
 
-fn heading(machine: Machine, past: History, extras: [List<Withdrawal>]) -> Text {
+fn heading(machine: Machine, past: History, extras: Extras?) -> Text {
   withdrawals = past.withdrawal_count().with_noun("withdrawal")
   interval = machine.refill_days.with_noun("day")
   var text = "== {machine.name} ==\n"
@@ -44,19 +39,19 @@ fn heading(machine: Machine, past: History, extras: [List<Withdrawal>]) -> Text 
     text.add("Idle money counts only the whole refill periods: {share}.\n")
   }
 
-  if machine.margin is some(margin) {
-    count = extras.sum(customers => customers.size).with_commas()
-    text.add("Margin: {margin}% more customers in each period, {count} in all.\n")
+  if extras is some(added) {
+    count = added.by_period.sum(customers => customers.size).with_commas()
+    text.add("Margin: {added.margin}% more customers in each period, {count} in all.\n")
   }
 
   text
 }
 
-fn comparison(machine: Machine, past: History, extras: [List<Withdrawal>], proposed: Mix) -> Text {
+fn comparison(machine: Machine, past: History, extras: Extras?, proposed: Mix) -> Text {
   var labels: List<Text> = [""]
   for cassette in 1..=machine.capacities.size { labels.push("Cassette {cassette}") }
   labels.extend(["Cash loaded", "Idle at refill, on average", "Withdrawals refused"])
-  if machine.margin is not none {
+  if extras is not none {
     labels.extend(["Extra customers refused", "Room for more customers"])
   }
 
@@ -70,20 +65,14 @@ fn comparison(machine: Machine, past: History, extras: [List<Withdrawal>], propo
   unicode.format_table(rows, [:left, :right, :right])
 }
 
-fn column(
-  title: Str,
-  machine: Machine,
-  past: History,
-  extras: [List<Withdrawal>],
-  mix: Mix,
-) -> List<Text> {
+fn column(title: Str, machine: Machine, past: History, extras: Extras?, mix: Mix) -> List<Text> {
   score = replay.score(machine, mix, past.periods, extras)
   counted = counts_toward_idle(past.periods, machine.refill_days).count(counts => counts)
   average_idle = Int(score.idle / counted)
   var cells: List<Text> = [title]
   cells.append(mix.map(fill_text))
   cells.append([total_value(mix), average_idle, score.refused].map(number => number.with_commas()))
-  if machine.margin is not none {
+  if extras is not none {
     cells.push(score.extras_refused.with_commas())
     cells.push("{room(machine, mix, past.periods)}%")
   }
@@ -113,7 +102,7 @@ fn verdict(machine: Machine, proposal: Proposal) -> Text {
   tried = proposal.effort.mixes_tried.with_noun("mix", "mixes")
   extent = if proposal.effort.is_exhaustive { "every possibility" } else { "not every possibility" }
   text.add("Tried {tried}, which is {extent}.\n")
-  if machine.margin is not none {
+  if proposal.extras is not none {
     text.add("With no margin it would load {total_value(proposal.without_margin).with_commas()}.\n")
   }
 
@@ -134,7 +123,7 @@ fn fault_text(fault: Fault) -> Text {
 fn outlook(
   machine: Machine,
   past: History,
-  extras: [List<Withdrawal>],
+  extras: Extras?,
   mix: Mix,
   max_amounts: Size,
 ) -> List<Text> {
@@ -154,8 +143,8 @@ fn outlook(
     sections.push(spot_table("First to fail with the proposed mix:", on_time, max_amounts))
   }
 
-  if machine.margin is not none {
-    spots = weak_spots.among_extras(machine, mix, past.periods, extras)
+  if extras is some(added) {
+    spots = weak_spots.among_extras(machine, mix, past.periods, added)
     if spots.is_empty() {
       sections.push("The proposed mix pays every extra customer.\n")
     } else {

@@ -105,7 +105,7 @@ test "the report shows every amount that a fresh load pays and a missed refill w
   mix = mix_of([(20, counts[0]), (50, counts[1]), (10, counts[2])])
   periods = model_periods(visits, machine.refill_days, refill_day: 0)
   past = History { first: date_after("2026-03-02", 0), last: date_after("2026-03-02", 11), periods }
-  sections = outlook(machine, past, extras: [], mix, max_amounts: visits.size)
+  sections = outlook(machine, past, extras: none, mix, max_amounts: visits.size)
   lines = plain_lines(sections[sections.size - 1])
   for row in model_failing_amounts(machine, mix, periods, misses_refill: true) {
     if not model_pays_when_fresh(machine, mix, row[0]) { continue }

@@ -2,12 +2,12 @@
 // starts from each set of denominations and from the current mix, and moves bundles for as long as
 // that helps.
 import parallel
-import ./current_mix { kept_though_short, overlooks_no_swap }
-import ./history { Period, Withdrawal }
+import ./current_mix { current_or_swaps_refuse_at_least, kept_though_short, overlooks_no_swap }
+import ./history { Period }
 import ./machine { Fill, Machine, Mix, notes_of }
 import ./moves
 import ./packing { Order, fits, has_order, one_order_has_the_same_notes, pack, smallest_order }
-import ./replay { Score, mix_refuses, refuses_at_least }
+import ./replay { Extras, Score, mix_refuses, refuses_at_least }
 import ./swaps { swaps_from }
 
 // Every order is tried if that means replaying no more than this many withdrawals, which takes a
@@ -24,9 +24,8 @@ const finalist_count = 8
 
 pub data Effort { mixes_tried: Size, is_exhaustive: Bool }
 
-// `mix` is the best order once it's packed, and `refused` counts the past withdrawals that it
-// refuses.
-pub data Outcome { order: Order, mix: Mix, refused: Int, effort: Effort, tried: List<Order> }
+// `mix` is the best order, once it's packed.
+pub data Outcome { order: Order, mix: Mix, effort: Effort, tried: List<Order> }
 
 data Trial { order: Order, score: Score }
 
@@ -42,7 +41,7 @@ spec fn order_refuses(machine: Machine, periods: [Period], order: [Size], refuse
 type Search {
   machine: read Machine,
   periods: [Period],
-  extras: [List<Withdrawal>] = [],
+  extras: Extras? = none,
   scores: Map<Order, Score> = Map(),
 }
   claim every order, score in @scores { order_refuses(@machine, @periods, order, score.refused) }
@@ -54,10 +53,9 @@ pub fn best_order(
   budget: Size = exhaustive_budget,
 ) -> Outcome {
   claim machine.allows(result.mix) and machine.meets_minimums(result.mix)
-  claim mix_refuses(machine, result.mix, periods, result.refused)
 
   // However the rest of the search goes, it misses no swap that could replace a short current mix.
-  claim overlooks_no_swap(machine, periods, result.refused)
+  claim overlooks_no_swap(machine, periods, result.mix)
 
   var search = Search { machine, periods }
   cost = periods.sum(period => period.withdrawals.size) + cost_of_an_order
@@ -65,7 +63,12 @@ pub fn best_order(
   found = if all_orders is some(orders) { search.best_of(orders) } else { search.explore() }
   best = search.try_swaps(found)
   effort = Effort { mixes_tried: search.scores.size, is_exhaustive: all_orders is not none }
-  best.outcome(machine, effort, tried: search.scores.keys())
+  Outcome {
+    order: best.order,
+    mix: packed(machine, best.order),
+    effort,
+    tried: search.scores.keys(),
+  }
 }
 
 // Searches again with these extra customers, given what `best_order` found without them. It tries
@@ -73,7 +76,7 @@ pub fn best_order(
 pub fn best_order_with_extras(
   machine: Machine,
   periods: [Period],
-  extras: [List<Withdrawal>],
+  extras: Extras,
   without: Outcome,
 ) -> Outcome {
   claim machine.allows(result.mix) and machine.meets_minimums(result.mix)
@@ -88,11 +91,8 @@ pub fn best_order_with_extras(
   }
 
   tried = Set.of(without.tried + search.scores.keys()).keys()
-  best.outcome(machine, Effort { ..without.effort, mixes_tried: tried.size }, tried)
-}
-
-fn Trial.outcome(self, machine: Machine, effort: Effort, take tried: List<Order>) -> Outcome {
-  Outcome { order: @order, mix: packed(machine, @order), refused: @score.refused, effort, tried }
+  effort = Effort { ..without.effort, mixes_tried: tried.size }
+  Outcome { order: best.order, mix: packed(machine, best.order), effort, tried }
 }
 
 fn packed(machine: Machine, order: Order) -> Mix {
@@ -143,7 +143,7 @@ fn Search.explore(edit self) -> Trial {
 fn Search.try_swaps(edit self, found: Trial) -> Trial {
   proved require order_refuses(@machine, @periods, found.order, found.score.refused)
   claim order_refuses(@machine, @periods, result.order, result.score.refused)
-  claim overlooks_no_swap(@machine, @periods, result.score.refused)
+  claim current_or_swaps_refuse_at_least(@machine, @periods, result.score.refused)
 
   current = kept_though_short(@machine, @periods, found.score.refused) else return found
   best = @best_of([copy found.order] + swaps_from(@machine, current))
@@ -216,12 +216,7 @@ fn Search.ranked(edit self, orders: [Order]) -> List<Trial> {
   trials
 }
 
-fn replay_order(
-  machine: Machine,
-  periods: [Period],
-  extras: [List<Withdrawal>],
-  order: Order,
-) -> Score {
+fn replay_order(machine: Machine, periods: [Period], extras: Extras?, order: Order) -> Score {
   claim order_refuses(machine, periods, order, result.refused)
 
   mix = packed(machine, order)

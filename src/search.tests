@@ -9,12 +9,7 @@ import ./samples {
   with_minimums,
 }
 
-fn score_of(
-  machine: Machine,
-  periods: [Period],
-  order: Order,
-  extras: [List<Withdrawal>] = [],
-) -> Score {
+fn score_of(machine: Machine, periods: [Period], order: Order, extras: Extras? = none) -> Score {
   mix = pack(machine, order) else panic("the order fits")
   replay.score(machine, mix, periods, extras)
 }
@@ -109,7 +104,7 @@ fn expect_no_better_neighbor(
   machine: Machine,
   periods: [Period],
   best: Order,
-  extras: [List<Withdrawal>] = [],
+  extras: Extras? = none,
 ) {
   for kind, bundles in best {
     for changed in [max(bundles - 1, 0), bundles + 1] {

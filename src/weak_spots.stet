@@ -2,7 +2,7 @@
 import ./cash { Amount }
 import ./history { Period, Withdrawal, has_next }
 import ./machine { Fill, Machine, RefillDays }
-import ./replay { serve }
+import ./replay { Extras, serve }
 import ./stock { Stock }
 
 // `day` counts from the refill, `customer` is the position in the period, and `cash_left` is what
@@ -28,9 +28,9 @@ pub fn among_extras(
   machine: Machine,
   mix: [Fill],
   periods: [Period],
-  extras: [List<Withdrawal>],
+  extras: Extras,
 ) -> List<WeakSpot> {
-  require extras.size == periods.size
+  require extras.by_period.size == periods.size
 
   var tally = Tally {}
   for i, period in periods {
@@ -39,7 +39,7 @@ pub fn among_extras(
     tally.replay(
       edit stock,
       machine,
-      extras[i],
+      extras.by_period[i],
       days_before: 0,
       customers_before: period.withdrawals.size,
     )
