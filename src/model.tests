@@ -277,7 +277,20 @@ pub fn model_failing_amounts(
   rows_of(failures)
 }
 
-// The same rows for the extra customers, who queue behind the past ones.
+// The rows for a missed refill, less the amounts that fail both on schedule and from a fresh load.
+pub fn model_missed_refill_table(
+  machine: Machine,
+  mix: [Fill],
+  periods: [Period],
+) -> List<List<Int>> {
+  left_out = model_failing_amounts(machine, mix, periods, misses_refill: false)
+    .map(row => row[0])
+    .filter(amount => not model_pays_when_fresh(machine, mix, amount))
+  model_failing_amounts(machine, mix, periods, misses_refill: true)
+    .filter(row => not left_out.has(row[0]))
+}
+
+// The rows for the extra customers, who queue behind the past ones.
 pub fn model_failing_extras(
   machine: Machine,
   mix: [Fill],

@@ -4,7 +4,7 @@ import ./history { Period }
 import ./machine { Fill, Machine, Mix }
 import ./model {
   model_extras, model_extras_refused, model_failing_amounts, model_failing_extras,
-  model_idle_periods, model_pays_when_fresh, model_room, model_score, model_shortfalls,
+  model_idle_periods, model_missed_refill_table, model_room, model_score, model_shortfalls,
   model_whole_periods,
 }
 
@@ -123,11 +123,7 @@ pub fn model_tables(
     if extra.is_empty() { lines.push("The proposed mix pays every extra customer.") }
   }
 
-  left_out = on_time
-    .map(row => row[0])
-    .filter(amount => not model_pays_when_fresh(machine, proposed, amount))
-  late = model_failing_amounts(machine, proposed, periods, misses_refill: true)
-    .filter(row => not left_out.has(row[0]))
+  late = model_missed_refill_table(machine, proposed, periods)
   lines.append(listing("Next to fail if it misses a refill:", late, max_rows))
   if late.is_empty() {
     lines.push("If it misses a refill, no further amount fails.")

@@ -128,14 +128,7 @@ fn outlook(
   max_amounts: Size,
 ) -> List<Text> {
   on_time = weak_spots.on_schedule(machine, mix, past.periods)
-
-  // An amount that fails on schedule, and that even a fresh load can't pay, isn't the fault of a
-  // missed refill.
-  already_failing = Set.of(on_time.map(spot => spot.amount))
-  late = weak_spots.after_missed_refill(machine, mix, past.periods).filter(spot => {
-    not already_failing.has(spot.amount) or weak_spots.pays_when_fresh(machine, mix, spot.amount)
-  })
-
+  late = weak_spots.after_missed_refill(machine, mix, past.periods)
   var sections = List<Text>()
   if on_time.is_empty() {
     sections.push("The proposed mix pays every withdrawal.\n")

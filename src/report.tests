@@ -1,9 +1,8 @@
 import ./history { Request }
 import ./machine { Denomination }
-import ./model { model_failing_amounts, model_pays_when_fresh, model_periods }
 import ./model_output { plain_lines }
 import ./plan
-import ./samples { MachineSample, Visits, date_after, mix_of, small_machine, with_minimums }
+import ./samples { date_after, mix_of, small_machine, with_minimums }
 
 // Each pair is a number of days after a refill, and an amount.
 fn report_on(machine: Machine, visits: [(Int, Int)]) -> List<Text> {
@@ -94,22 +93,4 @@ test "a current mix that's kept for its customers still shows what it's short of
     "The current mix has fewer than 1,000 x 2,000s.",
     "Tried 1 mix, which is every possibility.",
   ]
-}
-
-test "the report shows every amount that a fresh load pays and a missed refill would refuse" (
-  sample: MachineSample,
-  counts: [Spare; 3],
-  visits: Visits,
-) {
-  machine = sample.machine()
-  mix = mix_of([(20, counts[0]), (50, counts[1]), (10, counts[2])])
-  periods = model_periods(visits, machine.refill_days, refill_day: 0)
-  past = History { first: date_after("2026-03-02", 0), last: date_after("2026-03-02", 11), periods }
-  sections = outlook(machine, past, extras: none, mix, max_amounts: visits.size)
-  lines = plain_lines(sections[sections.size - 1])
-  for row in model_failing_amounts(machine, mix, periods, misses_refill: true) {
-    if not model_pays_when_fresh(machine, mix, row[0]) { continue }
-    expect lines[0] == "Next to fail if it misses a refill:"
-    expect lines.any(line => line.starts_with("{row[0]} "))
-  }
 }

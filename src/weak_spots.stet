@@ -48,21 +48,25 @@ pub fn among_extras(
   tally.soonest_first()
 }
 
-// What fails after a refill is missed, so that one load has to serve the next period too.
+// What fails after a refill is missed, so that one load has to serve the next period too. It leaves
+// out an amount that fails on schedule and that even a fresh load can't pay, since that isn't the
+// fault of the missed refill.
 pub fn after_missed_refill(machine: Machine, mix: [Fill], periods: [Period]) -> List<WeakSpot> {
-  var tally = Tally {}
+  var on_time = Tally {}, late = Tally {}
   for i, period in periods {
     var stock = Stock(mix)
-    _ = serve(edit stock, machine.payout, period.withdrawals, (_, _) => {})
+    on_time.replay(edit stock, machine, period.withdrawals, days_before: 0)
     customers = customers_after(periods, i, machine.refill_days)
-    tally.replay(edit stock, machine, customers, days_before: machine.refill_days)
+    late.replay(edit stock, machine, customers, days_before: machine.refill_days)
   }
 
-  tally.soonest_first()
+  late.soonest_first().filter(spot => {
+    not on_time.by_amount.has(spot.amount) or pays_when_fresh(machine, mix, spot.amount)
+  })
 }
 
 // Whether the first customer after a refill would be paid.
-pub fn pays_when_fresh(machine: Machine, mix: [Fill], amount: Amount) -> Bool {
+fn pays_when_fresh(machine: Machine, mix: [Fill], amount: Amount) -> Bool {
   var stock = Stock(mix)
   stock.pay(machine.payout, amount)
 }

@@ -1,6 +1,9 @@
 import ./machine { Margin }
 import ./margin { extra_customers }
-import ./model { model_failing_amounts, model_failing_extras, model_periods, model_score }
+import ./model {
+  model_failing_amounts, model_failing_extras, model_missed_refill_table, model_pays_when_fresh,
+  model_periods, model_score,
+}
 import ./payout
 import ./samples {
   Day, Demand, MachineSample, Visit, Visits, mix_of, periods_of, periods_of_tens, small_machine,
@@ -93,9 +96,23 @@ test "all three tables agree with the model, with busy days and gaps in the reco
   expect rows_of(on_schedule(machine, mix, periods))
     == model_failing_amounts(machine, mix, periods, misses_refill: false)
   expect rows_of(after_missed_refill(machine, mix, periods))
-    == model_failing_amounts(machine, mix, periods, misses_refill: true)
+    == model_missed_refill_table(machine, mix, periods)
   expect rows_of(among_extras(machine, mix, periods, extra_customers(machine, periods, margin)))
     == model_failing_extras(machine, mix, periods, margin)
+}
+
+test "the missed-refill table has every amount that a fresh load pays and a missed refill would refuse" (
+  sample: MachineSample,
+  counts: [Count; 3],
+  visits: Visits,
+) {
+  machine = sample.machine()
+  mix = mix_of([(20, counts[0]), (50, counts[1]), (10, counts[2])])
+  periods = model_periods(visits, machine.refill_days, refill_day: 0)
+  shown = rows_of(after_missed_refill(machine, mix, periods))
+  for row in model_failing_amounts(machine, mix, periods, misses_refill: true) {
+    if model_pays_when_fresh(machine, mix, row[0]) { expect shown.has(row) }
+  }
 }
 
 test "every refusal is counted once" (method: payout.Method, demand: Demand) {
