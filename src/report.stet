@@ -4,29 +4,39 @@ import ./history { History, counts_toward_idle, whole_count }
 import ./machine { Fault, Fill, Machine, Mix, total_value }
 import ./margin { room }
 import ./plan { Proposal }
-import ./replay { Extras }
+import ./replay { Extras, Score, score }
 import ./weak_spots { WeakSpot }
+
+// One of the mixes that are set side by side.
+data Column { title: Text, mix: Mix, score: Score }
+
+// A label, and then a cell for each column.
+type Row = List<Text>
 
 // Each table of failing amounts has at most `max_amounts` rows.
 pub fn describe(machine: Machine, past: History, proposal: Proposal, max_amounts: Size) -> Text {
-  extras = proposal.extras
-  var sections: List<Text> = [
-    heading(machine, past, extras),
-    comparison(machine, past, extras, proposal.mix),
-    verdict(machine, proposal),
-  ]
-  if machine.current is some(current) and current != proposal.mix {
-    spots = weak_spots.on_schedule(machine, current, past.periods)
-    if not spots.is_empty() {
-      sections.push(spot_table("First to fail with the current mix:", spots, max_amounts))
-    }
+  columns = columns_for(machine, past, proposal)
+  var top = heading(machine, past)
+  var rows = comparison(machine, past, columns)
+  var summary = verdict(machine, proposal)
+  var failures = failures_on_schedule(machine, past, proposal.mix, max_amounts)
+
+  // This is all that a margin adds.
+  if proposal.extras is some(extras) {
+    top.add(margin_line(extras))
+    rows.append(margin_rows(machine, past, columns))
+    summary.add(
+      "With no margin it would load {total_value(proposal.without_margin).with_commas()}.\n"
+    )
+    failures.push(failures_among_extras(machine, past, proposal.mix, extras, max_amounts))
   }
 
-  sections.append(outlook(machine, past, extras, proposal.mix, max_amounts))
-  sections.join("\n")
+  failures.push(failures_after_missed_refill(machine, past, proposal.mix, max_amounts))
+  sections: List<Text> = [top, unicode.format_table(rows, [:left, :right, :right]), summary]
+  (sections + failures).join("\n")
 }
 
-fn heading(machine: Machine, past: History, extras: Extras?) -> Text {
+fn heading(machine: Machine, past: History) -> Text {
   withdrawals = past.withdrawal_count().with_noun("withdrawal")
   interval = machine.refill_days.with_noun("day")
   var text = "== {machine.name} ==\n"
@@ -39,45 +49,53 @@ fn heading(machine: Machine, past: History, extras: Extras?) -> Text {
     text.add("Idle money counts only the whole refill periods: {share}.\n")
   }
 
-  if extras is some(added) {
-    count = added.by_period.sum(customers => customers.size).with_commas()
-    text.add("Margin: {added.margin}% more customers in each period, {count} in all.\n")
-  }
-
   text
 }
 
-fn comparison(machine: Machine, past: History, extras: Extras?, proposed: Mix) -> Text {
-  var labels: List<Text> = [""]
-  for cassette in 1..=machine.capacities.size { labels.push("Cassette {cassette}") }
-  labels.extend(["Cash loaded", "Idle at refill, on average", "Withdrawals refused"])
-  if extras is not none {
-    labels.extend(["Extra customers refused", "Room for more customers"])
-  }
-
-  var columns: List<List<Text>> = [labels]
-  if machine.current is some(current) {
-    columns.push(column("Current", machine, past, extras, current))
-  }
-
-  columns.push(column("Proposed", machine, past, extras, proposed))
-  rows = List.filled_by(labels.size, row => columns.map(cells => cells[row]))
-  unicode.format_table(rows, [:left, :right, :right])
+fn margin_line(extras: Extras) -> Text {
+  count = extras.by_period.sum(customers => customers.size).with_commas()
+  "Margin: {extras.margin}% more customers in each period, {count} in all.\n"
 }
 
-fn column(title: Str, machine: Machine, past: History, extras: Extras?, mix: Mix) -> List<Text> {
-  score = replay.score(machine, mix, past.periods, extras)
+fn columns_for(machine: Machine, past: History, proposal: Proposal) -> List<Column> {
+  var mixes: List<(Text, Mix)> = [("Proposed", proposal.mix)]
+  if machine.current is some(current) { mixes.insert(0, ("Current", current)) }
+  mixes.map(((title, mix)) => Column {
+    title,
+    mix,
+    score: score(machine, mix, past.periods, proposal.extras),
+  })
+}
+
+fn comparison(machine: Machine, past: History, columns: [Column]) -> List<Row> {
   counted = counts_toward_idle(past.periods, machine.refill_days).count(counts => counts)
-  average_idle = Int(score.idle / counted)
-  var cells: List<Text> = [title]
-  cells.append(mix.map(fill_text))
-  cells.append([total_value(mix), average_idle, score.refused].map(number => number.with_commas()))
-  if extras is not none {
-    cells.push(score.extras_refused.with_commas())
-    cells.push("{room(machine, mix, past.periods)}%")
+  var rows: List<Row> = [row("", columns, column => column.title)]
+  for i in 0..machine.capacities.size {
+    rows.push(row("Cassette {i + 1}", columns, column => fill_text(column.mix[i])))
   }
 
+  rows + [
+    number_row("Cash loaded", columns, column => total_value(column.mix)),
+    number_row("Idle at refill, on average", columns, column => Int(column.score.idle / counted)),
+    number_row("Withdrawals refused", columns, column => column.score.refused),
+  ]
+}
+
+fn margin_rows(machine: Machine, past: History, columns: [Column]) -> List<Row> {
+  [
+    number_row("Extra customers refused", columns, column => column.score.extras_refused),
+    row("Room for more customers", columns, column => "{room(machine, column.mix, past.periods)}%"),
+  ]
+}
+
+fn row(label: Str, columns: [Column], cell: fn(Column) -> Text) -> Row {
+  var cells: Row = [label]
+  cells.append(columns.map(cell))
   cells
+}
+
+fn number_row(label: Str, columns: [Column], number: fn(Column) -> Int) -> Row {
+  row(label, columns, column => number(column).with_commas())
 }
 
 fn fill_text(fill: Fill) -> Text {
@@ -102,10 +120,6 @@ fn verdict(machine: Machine, proposal: Proposal) -> Text {
   tried = proposal.effort.mixes_tried.with_noun("mix", "mixes")
   extent = if proposal.effort.is_exhaustive { "every possibility" } else { "not every possibility" }
   text.add("Tried {tried}, which is {extent}.\n")
-  if proposal.extras is not none {
-    text.add("With no margin it would load {total_value(proposal.without_margin).with_commas()}.\n")
-  }
-
   text
 }
 
@@ -119,39 +133,53 @@ fn fault_text(fault: Fault) -> Text {
   }
 }
 
-// A good mix refuses little, so this also shows what would go next if it had to last longer.
-fn outlook(
+// A section for the proposed mix, after one for the current mix if that differs and refuses anyone.
+fn failures_on_schedule(
   machine: Machine,
   past: History,
-  extras: Extras?,
-  mix: Mix,
+  proposed: Mix,
   max_amounts: Size,
 ) -> List<Text> {
-  on_time = weak_spots.on_schedule(machine, mix, past.periods)
-  late = weak_spots.after_missed_refill(machine, mix, past.periods)
   var sections = List<Text>()
-  if on_time.is_empty() {
-    sections.push("The proposed mix pays every withdrawal.\n")
-  } else {
-    sections.push(spot_table("First to fail with the proposed mix:", on_time, max_amounts))
-  }
-
-  if extras is some(added) {
-    spots = weak_spots.among_extras(machine, mix, past.periods, added)
-    if spots.is_empty() {
-      sections.push("The proposed mix pays every extra customer.\n")
-    } else {
-      sections.push(spot_table("First to fail among the extra customers:", spots, max_amounts))
+  if machine.current is some(current) and current != proposed {
+    today = weak_spots.on_schedule(machine, current, past.periods)
+    if not today.is_empty() {
+      sections.push(spot_table("First to fail with the current mix:", today, max_amounts))
     }
   }
 
-  if late.is_empty() {
-    sections.push("If it misses a refill, no further amount fails.\n")
+  spots = weak_spots.on_schedule(machine, proposed, past.periods)
+  if spots.is_empty() {
+    sections.push("The proposed mix pays every withdrawal.\n")
   } else {
-    sections.push(spot_table("Next to fail if it misses a refill:", late, max_amounts))
+    sections.push(spot_table("First to fail with the proposed mix:", spots, max_amounts))
   }
 
   sections
+}
+
+fn failures_among_extras(
+  machine: Machine,
+  past: History,
+  mix: Mix,
+  extras: Extras,
+  max_amounts: Size,
+) -> Text {
+  spots = weak_spots.among_extras(machine, mix, past.periods, extras)
+  if spots.is_empty() { return "The proposed mix pays every extra customer.\n" }
+  spot_table("First to fail among the extra customers:", spots, max_amounts)
+}
+
+// A good mix refuses little, so this shows what would go next if it had to last longer.
+fn failures_after_missed_refill(
+  machine: Machine,
+  past: History,
+  mix: Mix,
+  max_amounts: Size,
+) -> Text {
+  spots = weak_spots.after_missed_refill(machine, mix, past.periods)
+  if spots.is_empty() { return "If it misses a refill, no further amount fails.\n" }
+  spot_table("Next to fail if it misses a refill:", spots, max_amounts)
 }
 
 fn spot_table(title: Str, spots: [WeakSpot], max_amounts: Size) -> Text {
