@@ -1,5 +1,5 @@
 // The payout rules: which notes a machine picks to pay an amount.
-part payout_spec, payout_lemmas
+part payout_spec, payout_shortcuts, payout_lemmas
 
 import ./cash { Amount, Note, NoteCount, PositiveCount }
 
@@ -8,9 +8,6 @@ pub data Pile { note: Note, count: Size }
 
 pub type Method = largest_first | fewest_notes
 pub data Rule { method: Method, max_notes: PositiveCount }
-
-// If a payout may have no more notes than this, looking for trades takes longer than it saves.
-const short_payout = 40
 
 pub spec fn is_descending(piles: [Pile]) -> Bool {
   every i in 0..piles.size {
@@ -99,17 +96,8 @@ fn fewest_notes(
   }
 
   top = try piles.first()
-  next_note = if piles.size > 1 { piles[1].note } else { 0 }
   var fewest: NoteCount? = none, allowed: Int = max_notes
-  prove every other: List<Int> {
-    if pays(other, piles, amount) { other[0] <= amount / top.note }
-  } by {
-    if pays(other, piles, amount) {
-      amount_is_bounded(other[1..], piles[1..], amount - other[0] * top.note, next_note)
-    }
-  }
-
-  for count in reverse 0..min(top.count, amount / top.note) + 1 {
+  for count in reverse 0..most_top_notes(piles, amount) + 1 {
     invariant allowed == if fewest is some(used) { used - 1 } else { max_notes }
     invariant every other: List<Int> {
       if pays(other, piles, amount) and other.sum() <= allowed { other[0] < count }
@@ -123,35 +111,8 @@ fn fewest_notes(
 
     invariant if fewest is not none { shortest_picks(piles, amount, picks[0]) == picks }
 
+    if can_stop_at(piles, amount, count, allowed) { break }
     rest = amount - count * top.note
-
-    // Each top note that's given up takes at least one smaller note, so it only gets worse.
-    if count > allowed or rest > (allowed - count) * next_note {
-      prove every other: List<Int> {
-        not (pays(other, piles, amount) and other.sum() <= allowed)
-      } by {
-        if pays(other, piles, amount) and other.sum() <= allowed {
-          fewer_top_notes_need_more(other, piles, amount, next_note, count, allowed)
-        }
-      }
-
-      break
-    }
-
-    // A trade leads to a payout that has been tried. So only a few counts of each note are tried,
-    // however large the amount is.
-    if allowed > short_payout and can_always_trade_up(piles, count, rest) {
-      prove every other: List<Int> {
-        not (pays(other, piles, amount) and other.sum() <= allowed)
-      } by {
-        if pays(other, piles, amount) and other.sum() <= allowed {
-          trades_pass_count(other, piles, amount, count)
-        }
-      }
-
-      break
-    }
-
     if fewest_notes(piles[1..], rest, allowed - count, edit picks[1..]) is some(others) {
       picks[0] = count
       proof beats_more_top_notes(picks, piles, amount)
@@ -167,45 +128,4 @@ fn fewest_notes(
   }
 
   fewest
-}
-
-// Whether any way to pay `rest` in smaller notes has some that could be traded for the top notes
-// that are left after `count`, as five twenties can for two fifties.
-fn can_always_trade_up(piles: [Pile], count: Size, rest: Int) -> Bool {
-  top = piles[0]
-  rest >= top.note
-    and count < top.count
-    and rest > untradable_worth(piles[1..], top.note, spare: top.count - count)
-}
-
-fn untradable_worth(piles: [Pile], larger: Note, spare: Size) -> Int {
-  claim result == worth_with_no_trade(piles, larger, spare)
-
-  piles.sum(pile => pile.note * pile.untradable(larger, spare))
-}
-
-// The most notes that can be taken from this pile with no trade for up to `spare` larger ones.
-fn Pile.untradable(self, larger: Note, spare: Size) -> Size {
-  unit = larger.gcd(@note)
-  if @note / unit <= spare { min(@count, larger / unit - 1) } else { @count }
-}
-
-// Spots most of the amounts that no combination pays, which saves trying every combination.
-fn is_hopeless(piles: [Pile], amount: Size) -> Bool {
-  claim every picks: List<Int> {
-    if result { not pays(picks, piles, amount) }
-  }
-
-  var step = 0
-  for pile in piles {
-    if pile.count > 0 { step = step.gcd(pile.note) }
-  }
-
-  prove every picks: List<Int> {
-    if pays(picks, piles, amount) { amount <= worth(piles) and (step == 0 or amount % step == 0) }
-  } by {
-    if pays(picks, piles, amount) { amount_is_possible(picks, piles, amount, step) }
-  }
-
-  amount > piles.sum(pile => pile.note * pile.count) or (step > 0 and amount % step != 0)
 }

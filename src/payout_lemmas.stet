@@ -1,4 +1,4 @@
-// Why the shortcuts in `fewest_notes` skip no payout that it needs.
+// Why `fewest_notes` and its shortcuts skip no payout that it needs.
 part of payout
 
 proof fn amount_is_bounded(picks: [Int], piles: [Pile], amount: Int, largest: Int) {
@@ -110,6 +110,20 @@ proof fn trades_pass_count(picks: [Int], piles: [Pile], amount: Int, count: Size
   }
 }
 
+// So if no payout that's short enough has more than `count` top notes, there can't be such a trade.
+proof fn no_trade_is_left(picks: [Int], piles: [Pile], amount: Int, count: Size, allowed: Int) {
+  require piles.size > 0, is_descending(piles), pays(picks, piles, amount), picks.sum() <= allowed
+  require picks[0] <= count <= piles[0].count
+  require if shortest_picks(piles, amount, count + 1) is some(best) { best.sum() > allowed }
+  claim amount - count * piles[0].note
+    <= worth_with_no_trade(piles[1..], piles[0].note, piles[0].count - count)
+
+  if amount - count * piles[0].note
+      > worth_with_no_trade(piles[1..], piles[0].note, piles[0].count - count) {
+    trades_pass_count(picks, piles, amount, count)
+  }
+}
+
 proof fn none_is_shorter(picks: [Int], piles: [Pile], amount: Int, count: Int) {
   require pays(picks, piles, amount), count >= 0, piles.size == 0 or count <= picks[0]
   claim shortest_picks(piles, amount, count) is some(best) and best.sum() <= picks.sum()
@@ -125,7 +139,7 @@ proof fn none_is_shorter(picks: [Int], piles: [Pile], amount: Int, count: Int) {
 
 // No picks is the only way to pay nothing, so it's the shortest.
 proof fn nothing_takes_no_notes(picks: [Int], piles: [Pile]) {
-  require picks.size == piles.size, every pick in picks { pick == 0 }
+  require picks.size == piles.size, is_descending(piles), every pick in picks { pick == 0 }
   claim pays(picks, piles, 0) and picks.sum() == 0 and shortest_picks(piles, 0, 0) == picks
   claim every other: List<Int> {
     if pays(other, piles, 0) { other.sum() >= 0 }
@@ -134,7 +148,9 @@ proof fn nothing_takes_no_notes(picks: [Int], piles: [Pile]) {
   prove every other: List<Int> {
     if pays(other, piles, 0) { other.sum() >= 0 }
   } by {
-    if pays(other, piles, 0) { amount_is_bounded(other, piles, 0, 1_000_000_000) }
+    if pays(other, piles, 0) and piles.size > 0 {
+      amount_is_bounded(other, piles, 0, piles[0].note)
+    }
   }
 
   if piles.size > 0 { nothing_takes_no_notes(picks[1..], piles[1..]) }
