@@ -162,12 +162,16 @@ pub fn model_rank(machine: Machine, mix: [Fill], periods: [Period]) -> (Int, Int
   (refused, extras, idle)
 }
 
+// How many of this note a mix has, in all of its cassettes.
+pub fn model_count(mix: [Fill], note: Int) -> Int {
+  mix.filter(fill => fill.note == note).sum(fill => fill.count)
+}
+
 // The notes that a mix has fewer of than their `at_least`, each after that number.
 pub fn model_shortfalls(machine: Machine, mix: [Fill]) -> List<(Int, Int)> {
-  notes = mix.flat_map(fill => List.filled(fill.count, fill.note))
   var shortfalls = List<(Int, Int)>()
   for supplied in machine.denominations {
-    if supplied.at_least is some(fewest) and notes.count(note => note == supplied.note) < fewest {
+    if supplied.at_least is some(fewest) and model_count(mix, supplied.note) < fewest {
       shortfalls.push((fewest, supplied.note))
     }
   }

@@ -1,5 +1,5 @@
 import ./machine { Denomination }
-import ./model { model_candidates }
+import ./model { model_candidates, model_count }
 import ./samples { MachineSample, Minimums, mix_of, small_machine, with_minimums }
 
 test "a large order goes in the large cassette" {
@@ -66,7 +66,6 @@ test "an order is packed in full whenever some arrangement holds it" (
   is_insured = 10 * counts[0] + 20 * counts[1] + 50 * counts[2] <= 2000
   expect (packed is not none) == (has_room and is_insured)
   if packed is some(mix) {
-    expect [10, 20, 50].map(note => mix.filter(fill => fill.note == note).sum(fill => fill.count))
-      == counts
+    expect [10, 20, 50].map(note => model_count(mix, note)) == counts
   }
 }

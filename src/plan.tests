@@ -1,4 +1,4 @@
-import ./machine { Denomination, Fill, Margin }
+import ./machine { Denomination, Margin }
 import ./model {
   model_best_rank, model_candidates, model_is_valid, model_rank, model_score, model_shortfalls,
 }
@@ -103,13 +103,6 @@ test "it's replaced if fifties can be swapped for the hundreds that it lacks, in
 type Capacity = Int where 5 <= it <= 35
 type Limit = Int where 50 <= it <= 2000
 
-fn every_fill(capacity: Int) -> List<Fill> {
-  [10, 20, 50].flat_map(note => List.filled_by(capacity / 10 + 1, n => Fill {
-    note,
-    count: n * 10,
-  }))
-}
-
 test "no valid mix of a small machine does better in the model" (
   first: Capacity,
   second: Capacity,
@@ -119,16 +112,8 @@ test "no valid mix of a small machine does better in the model" (
 ) {
   machine = small_machine([first, second], limit, method)
   periods = periods_of_tens(demand)
-  var scores = List<(Int, i128)>()
-  for a in every_fill(first) {
-    for b in every_fill(second) {
-      if a.note * a.count + b.note * b.count <= limit {
-        scores.push(model_score(machine, [a, b], periods))
-      }
-    }
-  }
-
-  expect model_score(machine, propose(machine, periods).mix, periods) == scores.min()
+  expect model_rank(machine, propose(machine, periods).mix, periods)
+    == model_best_rank(machine, periods)
 }
 
 test "a current mix is kept just when it's valid and no other does better" (

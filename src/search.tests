@@ -1,7 +1,7 @@
 import random
 import ./machine { Denomination, Margin }
 import ./margin { extra_customers }
-import ./model { model_best_rank, model_candidates, model_rank, model_shortfalls }
+import ./model { model_best_rank, model_candidates, model_count, model_rank, model_shortfalls }
 import ./packing { can_meet_minimums }
 import ./payout
 import ./samples {
@@ -91,12 +91,10 @@ fn expect_local_best(machine: Machine, periods: [Period]) {
   now = replay.score(machine, current, periods)
   expect not now.beats(score_of(machine, periods, best))
   if now == score_of(machine, periods, best) {
-    held = machine.denominations.map(
-      supplied => Size(
-        current.filter(fill => fill.note == supplied.note).sum(fill => fill.count) / supplied.bundle
-      )
+    order = machine.denominations.map(
+      supplied => Size(model_count(current, supplied.note) / supplied.bundle)
     )
-    expect_no_better_neighbor(machine, periods, held)
+    expect_no_better_neighbor(machine, periods, order)
   }
 }
 

@@ -1,4 +1,5 @@
 import ./machine { Denomination }
+import ./model { model_count }
 import ./model_output { model_slip, plain_lines }
 import ./samples { mix_of, small_machine, with_minimums }
 
@@ -48,7 +49,7 @@ test "a slip says that it's short of a minimum just when it is" (
   mix = mix_of(cassettes.map(((kind, bundles)) => (notes[kind], bundles * 10)))
   minimums = List.filled_by(3, kind => {
     offset = offsets[kind] else return 0
-    max(mix.filter(fill => fill.note == notes[kind]).sum(fill => fill.count) + offset, 0)
+    max(model_count(mix, notes[kind]) + offset, 0)
   })
 
   machine = with_minimums(machine, minimums)

@@ -1,10 +1,8 @@
-import ./model { model_candidates, model_is_valid, model_shortfalls }
+import ./model { model_candidates, model_count, model_is_valid, model_shortfalls }
 import ./packing { pack }
 import ./samples { MachineSample, Minimums, mix_of, small_machine, with_minimums }
 
-fn counts(mix: [Fill]) -> List<Int> {
-  [10, 20, 50].map(note => mix.filter(fill => fill.note == note).sum(fill => fill.count))
-}
+fn counts(mix: [Fill]) -> List<Int> { [10, 20, 50].map(note => model_count(mix, note)) }
 
 fn swapped_counts(machine: Machine, mix: [Fill]) -> List<List<Int>> {
   swaps_from(machine, mix).map(order => counts(pack(machine, order) else panic("it fits"))).sorted()
