@@ -125,7 +125,7 @@ test "a history with no whole period gets a warning" with scenarios {
   })
 }
 
-test "a stray date doesn't hide that warning" with scenarios {
+test "a stray date doesn't hide the warning that no period is whole" with scenarios {
   with_tool(() => {
     write_file("w.csv", withdrawals + "Kiosk,2025-03-06,09:00,20\n")
     expect output_with(`days": 2`, `days": 7`).contains("Warning")

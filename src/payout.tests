@@ -17,7 +17,7 @@ test "fewest notes gives up a large note when that helps" {
   expect picked(:fewest_notes, [(50, 9), (20, 2)], 60) is none
 }
 
-test "a tie goes to the larger notes" {
+test "of two payouts with equally few notes, the one with more large notes is used" {
   expect picked(:fewest_notes, [(50, 9), (20, 9), (5, 9)], 60) == [1, 0, 2]
 }
 

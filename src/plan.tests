@@ -58,14 +58,14 @@ test "a current mix that falls short is replaced, even by one with more idle mon
     == mix_of([(20, 30)])
 }
 
-test "it's kept if meeting the minimums would refuse more past customers" {
+test "a short current mix is kept if meeting the minimums would refuse more past customers" {
   current = mix_of([(20, 20)])
   machine = Machine { ..small_machine([30]), current, margin: each(none, 0, 100) }
   proposal = propose(with_minimums(machine, [0, 0, 1]), periods_of([[60, 100]]))
   expect proposal.mix == current and proposal.without_margin == current
 }
 
-test "it isn't kept for the sake of extra customers" {
+test "a short current mix isn't kept for the sake of extra customers" {
   machine = Machine { ..small_machine([30]), current: mix_of([(20, 30)]), margin: 100 }
   expect propose(with_minimums(machine, [1, 0, 0]), periods_of([[100, 200]])).mix
     == mix_of([(10, 30)])
@@ -81,7 +81,7 @@ const hundreds_week = [
   100, 60, 400, 10, 130, 200, 100, 60, 10, 60, 10, 130, 130, 10, 400, 400, 500, 500,
 ]
 
-test "it's replaced if fifties can be swapped for the hundreds that it lacks, in a year's records" {
+test "a short current mix is replaced if its fifties can be swapped for hundreds, in a long history" {
   machine = Machine {
     ..small_machine([150, 300, 300, 200], insured_limit: 26_000),
     denominations: [10, 20, 50, 100].map(note => Denomination { note, bundle: 20 }),

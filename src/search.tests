@@ -25,7 +25,7 @@ fn busy_periods(seed: Int) -> List<Period> {
 }
 
 // A local search can miss the best mix, so this guards its quality on fixed cases.
-test "the local search finds the best score on these busy machines" {
+test "the local search finds the best score on busy machines" {
   machine = small_machine([120, 100, 80], each(3500, 5000, 20_000), each(payout.Method.all))
   periods = busy_periods(each(1..5))
   local = best_order(machine, periods, budget: 0)
@@ -126,7 +126,7 @@ test "one bundle more or fewer never improves on the local search" (
   expect_local_best(machine, periods_of_tens(demand))
 }
 
-test "nor does it with uneven bundles, a current mix or a low limit on notes" (
+test "no neighbor beats the local search with uneven bundles, a current mix or a low note limit" (
   sample: MachineSample,
   demand: Demand,
 ) {
@@ -134,7 +134,7 @@ test "nor does it with uneven bundles, a current mix or a low limit on notes" (
   expect_local_best(machine, periods_of_tens(demand, machine.refill_days))
 }
 
-test "nor when the current mix is any of the best few, which are the hardest to improve on" {
+test "no neighbor beats the local search when the current mix is already one of the best few" {
   machine = tight_machine(each(2000, 2300))
   start = each(0, 10, 20, 30)
   periods = periods_of([tight_week[start..] + tight_week[..start]])
@@ -144,7 +144,7 @@ test "nor when the current mix is any of the best few, which are the hardest to 
   expect_local_best(Machine { ..machine, current }, periods)
 }
 
-test "with a margin, the local search finds the best score on the busy machines too" {
+test "with a margin, the local search finds the best score on busy machines" {
   machine = small_machine([120, 100, 80], each(3500, 6000, 20_000), each(payout.Method.all))
   periods = busy_periods(each(1..5))
   extras = extra_customers(machine, periods, each(20, 100))
@@ -234,7 +234,7 @@ test "the local search keeps to the minimums, and no neighbor improves on it" (
   }
 }
 
-test "with minimums, the local search finds the best score on the busy machines too" {
+test "with minimums, the local search finds the best score on busy machines" {
   machine = with_minimums(
     small_machine([120, 100, 80], each(3500, 5000, 20_000), each(payout.Method.all)),
     each([0, 0, 55], [115, 0, 0], [1, 45, 1]),

@@ -27,7 +27,7 @@ test "after a missed refill, the next period's customers get what's left" {
     == ["40 x2, day 9 with 0"]
 }
 
-test "a history of one period is repeated" {
+test "after a missed refill, a history of one period is repeated" {
   expect described(after_missed_refill(small_machine([9]), mix_of([(20, 5)]), periods_of([[60]])))
     == ["60 x1, day 8 with 40"]
 }
@@ -45,7 +45,7 @@ test "cash for eight days doesn't last two weeks because the records end on the 
     == ["20 x6, day 9 with 0"]
 }
 
-test "the earlier day comes first, then the earlier customer, and then the smaller amount" {
+test "failing amounts are listed by day, then by customer, and then smallest first" {
   visits = [(0, 2), (0, 9), (0, 7), (2, 4), (2, 5), (2, 7), (5, 3)].map(((day, tens)) => Visit {
     day,
     slot: none,
@@ -83,7 +83,7 @@ fn rows_of(spots: [WeakSpot]) -> List<List<Int>> {
 
 type Count = Int where 0 <= it <= 9
 
-test "all three tables agree with the model, with busy days and gaps in the records" (
+test "the tables of failing amounts agree with the model, with busy days and gaps in the records" (
   sample: MachineSample,
   counts: [Count; 3],
   visits: Visits,
