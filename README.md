@@ -55,7 +55,7 @@ The second number is the periods that have withdrawals. All of them are replayed
 refusals count, so a busy partial period can still set the load.
 
 A run of `refill_days` or more days with no withdrawal at a machine is a break in its records,
-wherever the refills fall, and a period with any of those days isn't whole. **Shorter holes go
+wherever the refills fall, and a period with any of those days isn't whole. **Shorter runs go
 unnoticed.** They pass for days when nobody came, so they can add idle money or make the load too
 small.
 

@@ -52,7 +52,7 @@ pub data Withdrawal { day: Int, amount: Amount }
 // other have numbers that do.
 pub data Period { number: Int, withdrawals: List<Withdrawal> }
 
-// A period in which nobody came is left out, since that's likely to be a gap in the records.
+// A period in which nobody came is left out, since that's a break in the records.
 pub data History { first: time.Date, last: time.Date, periods: List<Period> }
 
 // Without `refilled_on`, the machine is refilled on the day of its first request.
@@ -138,7 +138,7 @@ pub fn History.withdrawal_count(self) -> Int { @periods.sum(period => period.wit
 
 // Whether the records go on after the period at `i`, with no break. A break is a run of
 // `refill_days` or more days with no withdrawal, so it always runs up to or past a refill.
-pub fn has_next(periods: [Period], i: Size, refill_days: RefillDays) -> Bool {
+pub fn goes_on_unbroken(periods: [Period], i: Size, refill_days: RefillDays) -> Bool {
   next = periods.get(i + 1) else return false
   empty_days = (refill_days - periods[i].last_day()) + (next.first_day() - 1)
   next.number == periods[i].number + 1 and empty_days < refill_days
@@ -150,8 +150,9 @@ pub fn Period.last_day(self) -> Int { @withdrawals[@withdrawals.size - 1].day }
 
 // Whether the records run unbroken from the refill before the period at `i` to the one after it.
 fn is_whole(periods: [Period], i: Size, refill_days: RefillDays) -> Bool {
-  has_start = periods[i].first_day() == 1 or (i > 0 and has_next(periods, i - 1, refill_days))
-  has_end = periods[i].last_day() == refill_days or has_next(periods, i, refill_days)
+  has_start =
+    periods[i].first_day() == 1 or (i > 0 and goes_on_unbroken(periods, i - 1, refill_days))
+  has_end = periods[i].last_day() == refill_days or goes_on_unbroken(periods, i, refill_days)
   has_start and has_end
 }
 

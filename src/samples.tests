@@ -36,7 +36,7 @@ pub fn with_minimums(take machine: Machine, minimums: [Int]) -> Machine {
 pub fn mix_of(fills: [(Int, Int)]) -> Mix { fills.map(((note, count)) => Fill { note, count }) }
 
 // Periods that follow each other, with one of these amounts asked for on each day, and any that are
-// left on the last day. As in a History, an empty one leaves a gap.
+// left on the last day. As in a History, an empty one leaves a break.
 pub fn periods_of(amounts: [List<Int>], refill_days: Int = 7) -> List<Period> {
   periods = List.filled_by(amounts.size, number => Period {
     number,

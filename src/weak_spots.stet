@@ -1,6 +1,6 @@
 // Finds the amounts that a mix fails first.
 import ./cash { Amount }
-import ./history { Period, Withdrawal, has_next }
+import ./history { Period, Withdrawal, goes_on_unbroken }
 import ./machine { Fill, Machine, RefillDays }
 import ./replay { Extras, serve }
 import ./stock { Stock }
@@ -75,9 +75,9 @@ fn pays_when_fresh(machine: Machine, mix: [Fill], amount: Amount) -> Bool {
 // again on the same days.
 fn customers_after(periods: [Period], i: Size, refill_days: RefillDays) -> List<Withdrawal> {
   own = periods[i].withdrawals
-  if not has_next(periods, i, refill_days) { return own }
+  if not goes_on_unbroken(periods, i, refill_days) { return own }
   next = periods[i + 1]
-  if has_next(periods, i + 1, refill_days) { return next.withdrawals }
+  if goes_on_unbroken(periods, i + 1, refill_days) { return next.withdrawals }
   next.withdrawals + own.filter(withdrawal => withdrawal.day > next.last_day())
 }
 

@@ -32,7 +32,7 @@ test "after a missed refill, a history of one period is repeated" {
     == ["60 x1, day 8 with 40"]
 }
 
-test "a period before a gap in the records is repeated, and isn't joined to the one after it" {
+test "a period before a break in the records is repeated, and isn't joined to the one after it" {
   var periods = periods_of([[60], [20], [80]])
   periods.remove(1)
   expect described(after_missed_refill(small_machine([9]), mix_of([(20, 5)]), periods))
@@ -83,7 +83,7 @@ fn rows_of(spots: [WeakSpot]) -> List<List<Int>> {
 
 type Count = Int where 0 <= it <= 9
 
-test "the tables of failing amounts agree with the model, with busy days and gaps in the records" (
+test "the tables of failing amounts agree with the model, with busy days and breaks in the records" (
   sample: MachineSample,
   counts: [Count; 3],
   visits: Visits,
@@ -132,7 +132,7 @@ test "a steady machine runs dry on the same day, wherever its records begin and 
   before: Spare,
   after: Spare,
   spare_notes: Spare,
-  resumes_after_gap: Bool,
+  resumes_after_break: Bool,
 ) {
   // The records have a whole period from day 4, and some days on each side of it.
   visits = List.filled_by(before + refill_days + after, i => Visit {
@@ -142,7 +142,7 @@ test "a steady machine runs dry on the same day, wherever its records begin and 
   })
 
   var periods = model_periods(visits, refill_days, refill_day: 4)
-  if resumes_after_gap { periods.push(Period { ..periods[0], number: 20 }) }
+  if resumes_after_break { periods.push(Period { ..periods[0], number: 20 }) }
 
   notes = refill_days + spare_notes
   machine = Machine { ..small_machine([9]), refill_days }
