@@ -62,21 +62,29 @@ NullMargin is Shown {
 
 pub fn parse_fleet(text: [u8]) -> List<Machine> {
   fleet = json.decode_strict<Fleet>(text)
+  refuse_repeated_names(fleet)
+  refuse_null_margins(text)
+  fleet
+}
+
+fn refuse_repeated_names(fleet: [Machine]) {
   var names = Set<Text>()
   for machine in fleet {
     if names.has(machine.name) { fail RepeatedName { name: machine.name } }
     names.add(machine.name)
   }
+}
 
-  // Decoding takes a null for a missing field, so the machine would silently go without a margin.
+// Decoding takes a null for a missing field, so the machine would silently go without a margin.
+// This parses the text for itself, since decoding the fleet from a parsed document would lose the
+// line numbers and the field names in other errors.
+fn refuse_null_margins(text: [u8]) {
   document = json.parse(text)
   for written in document.root().items() {
     if written.get("margin") is some(margin) and not margin.has_value() {
       fail NullMargin { name: written.at("name").text() }
     }
   }
-
-  fleet
 }
 
 // A machine's own margin outranks the option, even if it's 0.
