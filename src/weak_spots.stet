@@ -52,16 +52,19 @@ pub fn among_extras(
 // out an amount that fails on schedule and that even a fresh load can't pay, since that isn't the
 // fault of the missed refill.
 pub fn after_missed_refill(machine: Machine, mix: [Fill], periods: [Period]) -> List<WeakSpot> {
-  var on_time = Tally {}, late = Tally {}
+  var fails_on_schedule = Set<Amount>(), late = Tally {}
   for i, period in periods {
     var stock = Stock(mix)
-    on_time.replay(edit stock, machine, period.withdrawals, days_before: 0)
+    _ = serve(edit stock, machine.payout, period.withdrawals, (customer, _) => {
+      fails_on_schedule.add(period.withdrawals[customer].amount)
+    })
+
     customers = customers_after(periods, i, machine.refill_days)
     late.replay(edit stock, machine, customers, days_before: machine.refill_days)
   }
 
   late.soonest_first().filter(spot => {
-    not on_time.by_amount.has(spot.amount) or pays_when_fresh(machine, mix, spot.amount)
+    not fails_on_schedule.has(spot.amount) or pays_when_fresh(machine, mix, spot.amount)
   })
 }
 
