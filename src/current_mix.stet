@@ -95,10 +95,6 @@ pub proof fn margin_changes_no_swap(
   claim overlooks_no_swap(machine, periods, found)
 
   prove every count: Int {
-    mix_refuses(machine, found, periods, count) == mix_refuses(plain, found, periods, count)
-  }
-
-  prove every count: Int {
     if current_or_swaps_refuse_at_least(plain, periods, count) {
       current_or_swaps_refuse_at_least(machine, periods, count)
     }

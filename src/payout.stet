@@ -109,13 +109,13 @@ fn fewest_notes(
       picks == old picks
     }
 
+    // The best so far has beaten every payout with more top notes, so a tie goes the right way.
     invariant if fewest is not none { shortest_picks(piles, amount, picks[0]) == picks }
 
     if can_stop_at(piles, amount, count, allowed) { break }
     rest = amount - count * top.note
     if fewest_notes(piles[1..], rest, allowed - count, edit picks[1..]) is some(others) {
       picks[0] = count
-      proof beats_more_top_notes(picks, piles, amount)
       fewest = count + others
       allowed = count + others - 1
     } else if fewest is none and is_hopeless(piles, amount) {

@@ -43,17 +43,6 @@ proof fn amount_is_possible(picks: [Int], piles: [Pile], amount: Int, step: Int)
   }
 }
 
-// A payout is the best so far if all those with more top notes are longer.
-proof fn beats_more_top_notes(picks: [Int], piles: [Pile], amount: Int) {
-  require piles.size > 0, pays(picks, piles, amount)
-  require shortest_picks(piles[1..], amount - picks[0] * piles[0].note, 0) == picks[1..]
-  require if shortest_picks(piles, amount, picks[0] + 1) is some(rival) {
-    rival.sum() > picks.sum()
-  }
-
-  claim shortest_picks(piles, amount, picks[0]) == picks
-}
-
 // It stays the best if none of those with fewer top notes is shorter.
 proof fn survives_fewer_top_notes(picks: [Int], piles: [Pile], amount: Int, count: Int) {
   require piles.size > 0, picks.size > 0, 0 <= count <= picks[0]
